@@ -1,0 +1,1 @@
+// Works out what each beneficiary of an estate receives.
