@@ -1,8 +1,19 @@
 // Exact amounts of money, and how to split one without losing a cent.
 
+import ./problem { Problem }
+
 // An amount in the estate's currency, to the cent.
 pub type Money = Decimal(2)
 pub type Amount = Money where it >= 0
+
+pub fn total(amounts: [Amount]) -> Amount fails Problem {
+  claim fails == (amounts.sum().units > Int.max_value())
+  claim if succeeds { result == amounts.sum() }
+
+  var sum: Amount = 0
+  for amount in amounts { sum = sum.checked_add(amount) else fail :too_large }
+  sum
+}
 
 // Splits `whole` in proportion to `weights`. Each part is rounded down, and the odd cents go to the
 // parts that lost the most by that, or to the earlier of two that lost the same.

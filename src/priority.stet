@@ -1,9 +1,25 @@
 // Shares out a fund that may be too small, by rank. Debts and gifts are both paid this way.
 
 import ./money { Amount, Money }
+import ./names
+import ./problem { Problem }
 
 // A debt or a gift. Rank 0 is paid first.
 pub data Demand { rank: Size, amount: Amount }
+
+// A class that's listed twice would have two ranks.
+pub fn check_order(order: [Text]) fails Problem {
+  if names.first_repeat(order) is some(class) { fail :class_listed_twice(class) }
+}
+
+pub fn rank_of(class: Text, order: [Text]) -> Size fails Problem {
+  order.find(class) else fail :unknown_class(class)
+}
+
+// Whether `class` comes before `other` in `order`.
+pub spec fn outranks(class: Text, other: Text, order: [Text]) -> Bool {
+  order.find(class) is some(at) and order.find(other) is some(other_at) and at < other_at
+}
 
 // Returns what each demand is paid. The ranks are paid in full, in order, until one can't be. That
 // rank shares what's left in proportion to its amounts, and later ranks get nothing.

@@ -1,0 +1,25 @@
+// What the estate holds.
+
+import ./money { Amount }
+import ./names
+import ./problem { Problem }
+
+// Something that the estate holds, or that the will names and is gone.
+pub data Asset {
+  name: Text,
+  value: Amount,
+  // It was sold, lost or given away before the death, so its value isn't part of the estate.
+  is_gone: Bool = false,
+}
+
+pub fn estate_value(assets: [Asset]) -> Amount fails Problem {
+  claim if succeeds {
+    result == assets.filter(asset => not asset.is_gone).sum(asset => asset.value)
+  }
+
+  if names.first_repeat(assets.map(asset => asset.name)) is some(name) {
+    fail :asset_listed_twice(name)
+  }
+
+  money.total(assets.map(asset => if asset.is_gone { 0 } else { asset.value }))
+}

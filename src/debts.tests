@@ -1,0 +1,27 @@
+import ./money { Money }
+
+const order: List<Text> = ["funeral", "ordinary"]
+
+test "an insolvent estate pays its classes in order, and the last in proportion" {
+  debts = [
+    Debt { creditor: "Bank", class: "ordinary", amount: 300 },
+    Debt { creditor: "Undertaker", class: "funeral", amount: 80 },
+    Debt { creditor: "Hosting", class: "ordinary", amount: 100 },
+  ]
+
+  lines = pay(100, debts, order)
+  expect lines.map(line => line.paid) == [15, 80, 5]
+  expect lines.map(line => line.unpaid) == [285, 0, 95]
+}
+
+test "each class has to have one place in the order" {
+  tax = Debt { creditor: "Revenue", class: "tax", amount: 1 }
+  expect pay(100, [tax], order) fails :unknown_class("tax")
+  expect pay(100, [tax], ["tax", "funeral", "tax"]) fails :class_listed_twice("tax")
+}
+
+test "debts that are too large to add up are refused" {
+  loan = Debt { creditor: "Bank", class: "ordinary", amount: Money.units(Int.max_value()) }
+  expect pay(100, [loan], order)[0].paid == 100
+  expect pay(100, [loan, loan], order) fails :too_large
+}

@@ -1,0 +1,22 @@
+// Why a case can't be worked out. Each of these needs the adviser to correct something.
+
+// A reason to refuse a case. A name has to match exactly, so that a slip of the pen can't quietly
+// make a gift fail.
+pub type Problem =
+  // The assets, the debts or the gifts add up to more than 2^63 - 1 cents.
+  | too_large
+  | asset_listed_twice(Text)
+  | class_listed_twice(Text)
+  // A debt or a gift has a class that the rules don't put in order.
+  | unknown_class(Text)
+
+Problem is Shown {
+  fn text(self) -> Text {
+    match self {
+      :too_large => "the amounts are too large to add up"
+      :asset_listed_twice(name) => "the asset \"{name}\" is listed twice"
+      :class_listed_twice(name) => "the class \"{name}\" is listed twice"
+      :unknown_class(name) => "the rules don't list the class \"{name}\""
+    }
+  }
+}
