@@ -1,0 +1,3 @@
+//! A small adviser's program, which shows how to call the library.
+
+pub mod sample;

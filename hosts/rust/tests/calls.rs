@@ -1,0 +1,30 @@
+use adviser::sample::{self, debt, money};
+use stet_estate::{distribute, stet, Problem};
+
+#[test]
+fn the_sample_estate_pays_its_debts() {
+    let result = distribute(&sample::estate(), &sample::rules()).unwrap();
+    assert_eq!(result.estate_value, money("65100.00"));
+    assert_eq!(result.debts_paid, money("10999.99"));
+}
+
+#[test]
+fn a_problem_arrives_as_its_own_type_with_a_message() {
+    let mut estate = sample::estate();
+    estate.debts.push(debt("Revenue", "tax", "10.00"));
+    let Err(stet::Error::Failed(problem)) = distribute(&estate, &sample::rules()) else {
+        panic!("the class should have been refused");
+    };
+    assert_eq!(problem, Problem::UnknownClass("tax".into()));
+    assert_eq!(problem.to_string(), "the rules don't list the class \"tax\"");
+}
+
+#[test]
+fn a_negative_amount_is_rejected_before_anything_runs() {
+    let mut estate = sample::estate();
+    estate.debts.push(debt("Bank", "ordinary", "-0.01"));
+    let Err(stet::Error::Call(error)) = distribute(&estate, &sample::rules()) else {
+        panic!("the amount should have been rejected");
+    };
+    assert_eq!(error.kind, stet::ErrorKind::InvalidArgument);
+}
