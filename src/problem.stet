@@ -9,6 +9,11 @@ pub type Problem =
   | class_listed_twice(Text)
   // A debt or a gift has a class that the rules don't put in order.
   | unknown_class(Text)
+  | person_listed_twice(Text)
+  // A parent, a beneficiary or a rule names someone who isn't among the estate's people.
+  | unknown_person(Text)
+  // The family tree has a loop, and this person is on it.
+  | own_ancestor(Text)
 
 Problem is Shown {
   fn text(self) -> Text {
@@ -17,6 +22,9 @@ Problem is Shown {
       :asset_listed_twice(name) => "the asset \"{name}\" is listed twice"
       :class_listed_twice(name) => "the class \"{name}\" is listed twice"
       :unknown_class(name) => "the rules don't list the class \"{name}\""
+      :person_listed_twice(name) => "the person \"{name}\" is listed twice"
+      :unknown_person(name) => "the person \"{name}\" isn't listed"
+      :own_ancestor(name) => "the family tree makes \"{name}\" their own ancestor"
     }
   }
 }

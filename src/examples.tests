@@ -1,0 +1,30 @@
+// People for the tests of several modules.
+
+import ./family { Person }
+
+pub fn alive(name: Text, parents: [Text] = []) -> Person {
+  Person { name, survived: true, parents }
+}
+
+pub fn dead(name: Text, parents: [Text] = []) -> Person {
+  Person { name, survived: false, parents }
+}
+
+// Morgan's family. Of three children Ann survived, Bob left descendants, and Cat's line died out.
+pub fn morgans_people() -> List<Person> {
+  [
+    dead("Morgan"),
+    alive("Ann", ["Morgan"]),
+    alive("Ann's son", ["Ann"]),
+    dead("Bob", ["Morgan"]),
+    alive("Dee", ["Bob"]),
+    dead("Eli", ["Bob"]),
+    alive("Fay", ["Eli"]),
+    alive("Gus", ["Eli"]),
+    dead("Cat", ["Morgan"]),
+    dead("Cat's son", ["Cat"]),
+    alive("Friend"),
+    dead("Late friend"),
+    alive("Late friend's son", ["Late friend"]),
+  ]
+}
