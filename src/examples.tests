@@ -1,6 +1,7 @@
-// People for the tests of several modules.
+// Helpers for the tests of several modules.
 
 import ./family { Person }
+import ./payout { Portion }
 
 pub fn alive(name: Text, parents: [Text] = []) -> Person {
   Person { name, survived: true, parents }
@@ -27,4 +28,9 @@ pub fn morgans_people() -> List<Person> {
     dead("Late friend"),
     alive("Late friend's son", ["Late friend"]),
   ]
+}
+
+// Writes portions as "Ann 1.00, Bob 2.50".
+pub fn receipts(portions: [Portion]) -> Text {
+  portions.map(portion => "{portion.name} {portion.amount}").join(", ")
 }
