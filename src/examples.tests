@@ -1,7 +1,8 @@
 // Helpers for the tests of several modules.
 
-import ./family { Person }
+import ./family { Family, Person }
 import ./payout { Portion }
+import ./succession { AntiLapse, Destination, Succession }
 
 pub fn alive(name: Text, parents: [Text] = []) -> Person {
   Person { name, survived: true, parents }
@@ -29,6 +30,12 @@ pub fn morgans_people() -> List<Person> {
     alive("Late friend's son", ["Late friend"]),
   ]
 }
+
+pub fn morgans_succession(anti_lapse: AntiLapse = :nobody) -> Succession {
+  Succession.new(Family.new(morgans_people()), anti_lapse, :at_children)
+}
+
+pub fn to(name: Text) -> Destination { Destination { to: :person(name) } }
 
 // Writes portions as "Ann 1.00, Bob 2.50".
 pub fn receipts(portions: [Portion]) -> Text {

@@ -99,6 +99,14 @@ pub fn Family.branch_heads(self, ancestor: Text, branching: Branching) -> List<T
   heads
 }
 
+// Returns the descendants of any of `ancestors`, leaving out those whose line has died out.
+pub fn Family.descendants(self, ancestors: [Text]) -> Set<Text> {
+  children = ancestors.flat_map(name => @children_of(name))
+  graph.reachable(children, name => @children_of(name))
+}
+
+pub fn Family.everyone(self) -> Set<Text> { Set.of(@children.keys()) }
+
 fn Family.children_of(self, name: Text) -> List<Text> {
   @children.get(name) else panic("names are checked as they come in")
 }

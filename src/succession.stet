@@ -1,0 +1,106 @@
+// Decides who takes a gift or a share, and redirects it if the first choice can't.
+
+import ./family { Branching, Family }
+import ./money { Amount }
+import ./payout { Payout }
+import ./problem { Problem }
+
+// Someone that a will can name.
+pub type Taker =
+  | person(Text)
+  // Their living descendants, by branch. It makes no difference whether the ancestor survived.
+  | descendants_of(Text)
+
+// Who a clause of the will is for.
+pub data Destination {
+  to: Taker,
+  // Who the will names instead, in order, if `to` can't take.
+  substitutes: List<Taker> = [],
+  // The will says "only if they survive me", which rules out anti-lapse.
+  must_survive: Bool = false,
+}
+
+// Whose gifts the law passes to their descendants if they die first.
+pub type AntiLapse =
+  | nobody
+  | everyone
+  // The descendants of these people, but not these people themselves.
+  | descendants_of(List<Text>)
+
+// Why a taker takes.
+pub type Basis = first_choice | substitute | anti_lapse
+
+// Who takes in the end, and why.
+pub data Route { taker: Taker, basis: Basis }
+
+// A family, and the rules for passing things down it.
+pub type Succession {
+  pub readonly family: Family,
+  covered_by_anti_lapse: Set<Text>,
+  branching: Branching,
+}
+
+pub fn Succession.new(
+  take family: Family,
+  anti_lapse: AntiLapse,
+  branching: Branching,
+) -> Succession fails Problem {
+  claim if succeeds { identical(result.family, old family) }
+
+  covered_by_anti_lapse = match anti_lapse {
+    :nobody => Set<Text>()
+    :everyone => family.everyone()
+    :descendants_of(ancestors) => {
+      for name in ancestors { family.check_listed(name) }
+      family.descendants(ancestors)
+    }
+  }
+
+  Succession { family, covered_by_anti_lapse, branching }
+}
+
+// Returns none if nobody can take. The will's own choices all come before anti-lapse.
+pub fn Succession.route(self, destination: Destination) -> Route? fails Problem {
+  claim if succeeds and result is some(route) { @can_take(route.taker) }
+
+  // A first choice who can take is never passed over.
+  claim if succeeds and @can_take(destination.to) {
+    result == Route { taker: destination.to, basis: :first_choice }
+  }
+
+  // Every name is checked, including those of substitutes who aren't needed.
+  choices = [destination.to] + destination.substitutes
+  for :person(name) | :descendants_of(name) in choices { @family.check_listed(name) }
+
+  if @can_take(destination.to) { return Route { taker: destination.to, basis: :first_choice } }
+  if destination.substitutes.first_where(taker => @can_take(taker)) is some(taker) {
+    return Route { taker, basis: :substitute }
+  }
+
+  if destination.must_survive { return none }
+  for choice in choices {
+    :person(name) = choice else continue
+    if @covered_by_anti_lapse.has(name) and @family.has_living_descendant(name) {
+      return Route { taker: :descendants_of(name), basis: :anti_lapse }
+    }
+  }
+
+  none
+}
+
+pub fn Succession.can_take(self, taker: Taker) -> Bool {
+  match taker {
+    :person(name) => @family.survivors.has(name)
+    :descendants_of(name) => @family.has_living_descendant(name)
+  }
+}
+
+pub fn Succession.hand_over(self, amount: Amount, taker: Taker) -> Payout {
+  require @can_take(taker)
+  claim result.amount == amount and result.adds_up() and result.is_only_for(@family.survivors)
+
+  match taker {
+    :person(name) => payout.to_person(name, amount)
+    :descendants_of(name) => payout.to_descendants(name, amount, @family, @branching)
+  }
+}
