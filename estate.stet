@@ -2,12 +2,21 @@
 
 import ./src/assets { Asset }
 import ./src/debts { Debt, DebtLine }
+import ./src/family { Family, Person }
+import ./src/gifts { Gift, GiftLine }
 import ./src/money { Amount }
 import ./src/problem { Problem }
 import ./src/rules { Rules }
+import ./src/succession { Succession }
 
-// The facts of an estate.
-pub data Estate { assets: List<Asset>, debts: List<Debt> }
+// The facts of an estate, and its will.
+pub data Estate {
+  assets: List<Asset>,
+  debts: List<Debt>,
+  // The family tree, and everyone else that the will or the rules name.
+  people: List<Person>,
+  gifts: List<Gift>,
+}
 
 // A worked distribution. Its lines are in the order that they were given in.
 pub data Distribution {
@@ -15,12 +24,20 @@ pub data Distribution {
   estate_value: Amount,
   debts: List<DebtLine>,
   debts_paid: Amount,
+  gifts: List<GiftLine>,
+  gifts_paid: Amount,
 }
 
-// Pays the debts of an estate.
+// Pays the debts of an estate, and then its gifts.
 export fn distribute(estate: Estate, rules: Rules) -> Distribution fails Problem {
   estate_value = assets.estate_value(estate.assets)
+  succession = Succession.new(Family.new(estate.people), rules.anti_lapse, rules.branching)
+
   debt_lines = debts.pay(estate_value, estate.debts, rules.debt_order)
   debts_paid = debt_lines.sum(line => line.paid)
-  Distribution { estate_value, debts: debt_lines, debts_paid }
+
+  gift_lines = gifts.pay(estate_value - debts_paid, estate.gifts, estate.assets, rules, succession)
+  gifts_paid = gift_lines.sum(line => line.payout.amount)
+
+  Distribution { estate_value, debts: debt_lines, debts_paid, gifts: gift_lines, gifts_paid }
 }

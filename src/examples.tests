@@ -2,6 +2,7 @@
 
 import ./family { Family, Person }
 import ./payout { Portion }
+import ./rules { Rules }
 import ./succession { AntiLapse, Destination, Succession }
 
 pub fn alive(name: Text, parents: [Text] = []) -> Person {
@@ -29,6 +30,16 @@ pub fn morgans_people() -> List<Person> {
     dead("Late friend"),
     alive("Late friend's son", ["Late friend"]),
   ]
+}
+
+pub fn usual_rules() -> Rules {
+  Rules {
+    debt_order: ["ordinary"],
+    gift_order: ["protected", "item", "cash"],
+    gone_items: :gift_fails,
+    anti_lapse: :descendants_of(["Morgan"]),
+    branching: :at_children,
+  }
 }
 
 pub fn morgans_succession(anti_lapse: AntiLapse = :nobody) -> Succession {

@@ -33,6 +33,8 @@ pub spec fn Payout.is_only_for(self, survivors: Set<Text>) -> Bool {
   every portion in @portions { survivors.has(portion.name) }
 }
 
+pub fn nothing() -> Payout { Payout { amount: 0, descents: [], portions: [] } }
+
 pub fn to_person(name: Text, amount: Amount) -> Payout {
   Payout { amount, descents: [], portions: [Portion { name, amount }] }
 }

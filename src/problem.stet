@@ -6,6 +6,9 @@ pub type Problem =
   // The assets, the debts or the gifts add up to more than 2^63 - 1 cents.
   | too_large
   | asset_listed_twice(Text)
+  // A gift names an item that isn't among the assets. An item that's gone is listed too.
+  | unknown_asset(Text)
+  | item_given_twice(Text)
   | class_listed_twice(Text)
   // A debt or a gift has a class that the rules don't put in order.
   | unknown_class(Text)
@@ -20,6 +23,8 @@ Problem is Shown {
     match self {
       :too_large => "the amounts are too large to add up"
       :asset_listed_twice(name) => "the asset \"{name}\" is listed twice"
+      :unknown_asset(name) => "the asset \"{name}\" isn't listed"
+      :item_given_twice(name) => "the item \"{name}\" is given twice"
       :class_listed_twice(name) => "the class \"{name}\" is listed twice"
       :unknown_class(name) => "the rules don't list the class \"{name}\""
       :person_listed_twice(name) => "the person \"{name}\" is listed twice"

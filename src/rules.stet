@@ -1,7 +1,21 @@
 // The law, as the adviser says it applies to this estate.
 
+import ./family { Branching }
+import ./succession { AntiLapse }
+
 // The rules that apply. None has a default, since each is a legal judgment.
 pub data Rules {
   // The classes of debt, with the first to be paid first.
   debt_order: List<Text>,
+  // The classes of gift, with the most protected first. The last class is the first to be reduced.
+  gift_order: List<Text>,
+  gone_items: GoneItems,
+  anti_lapse: AntiLapse,
+  branching: Branching,
 }
+
+// What becomes of a gift of an item that's gone.
+pub type GoneItems =
+  | gift_fails
+  // It becomes a gift of the item's listed value, in the same class.
+  | cash_instead

@@ -1,6 +1,9 @@
 //! The estate of Morgan, a software maintainer.
 
-use stet_estate::{Asset, Debt, Estate, Money, Rules};
+use stet_estate::{
+    AntiLapse, Asset, Branching, Debt, Destination, Estate, Gift, GoneItems, Money, Person, Rules,
+    Subject, Taker,
+};
 
 /// Reads an amount that's written in this program, such as "19.90".
 pub fn money(text: &str) -> Money {
@@ -19,11 +22,40 @@ pub fn estate() -> Estate {
             debt("Funeral home", "expenses", "4800.00"),
             debt("Card issuer", "ordinary", "6199.99"),
         ],
+        people: vec![
+            dead("Morgan", &[]),
+            alive("Ann", &["Morgan"]),
+            dead("Bob", &["Morgan"]),
+            alive("Dee", &["Bob"]),
+            alive("Eli", &["Bob"]),
+            alive("Sam", &[]),
+            alive("Priya", &[]),
+            dead("Tom", &[]),
+            alive("Compiler Fund", &[]),
+            alive("Docs Project", &[]),
+        ],
+        gifts: vec![
+            item("Clause 1", "workstation", to("Priya")),
+            item("Clause 2", "server rack", to("Priya")),
+            item(
+                "Clause 3",
+                "oscilloscope",
+                Destination { substitutes: vec![Taker::Person("Sam".into())], ..to("Tom") },
+            ),
+            cash("Clause 4", "10000.00", to("Compiler Fund")),
+            cash("Clause 5", "5000.00", to("Docs Project")),
+        ],
     }
 }
 
 pub fn rules() -> Rules {
-    Rules { debt_order: names(&["expenses", "ordinary"]) }
+    Rules {
+        debt_order: names(&["expenses", "ordinary"]),
+        gift_order: names(&["equipment", "cash"]),
+        gone_items: GoneItems::GiftFails,
+        anti_lapse: AntiLapse::DescendantsOf(names(&["Morgan"])),
+        branching: Branching::AtChildren,
+    }
 }
 
 pub fn asset(name: &str, value: &str) -> Asset {
@@ -32,6 +64,36 @@ pub fn asset(name: &str, value: &str) -> Asset {
 
 pub fn debt(creditor: &str, class: &str, amount: &str) -> Debt {
     Debt { creditor: creditor.into(), class: class.into(), amount: money(amount) }
+}
+
+pub fn alive(name: &str, parents: &[&str]) -> Person {
+    Person { name: name.into(), survived: true, parents: names(parents) }
+}
+
+pub fn dead(name: &str, parents: &[&str]) -> Person {
+    Person { survived: false, ..alive(name, parents) }
+}
+
+pub fn to(name: &str) -> Destination {
+    Destination::with_defaults(Taker::Person(name.into()))
+}
+
+pub fn item(label: &str, asset: &str, destination: Destination) -> Gift {
+    Gift {
+        label: label.into(),
+        subject: Subject::Item(asset.into()),
+        class: "equipment".into(),
+        destination,
+    }
+}
+
+pub fn cash(label: &str, amount: &str, destination: Destination) -> Gift {
+    Gift {
+        label: label.into(),
+        subject: Subject::Cash(money(amount)),
+        class: "cash".into(),
+        destination,
+    }
 }
 
 fn names(names: &[&str]) -> Vec<String> {

@@ -1,0 +1,149 @@
+// Works out which gifts stand, and reduces them if the estate can't cover them all.
+
+import ./assets { Asset }
+import ./money { Amount }
+import ./names
+import ./payout { Payout }
+import ./priority { Demand }
+import ./problem { Problem }
+import ./rules { GoneItems, Rules }
+import ./succession { Destination, Route, Succession }
+
+// What a gift is of. An item is the name of an asset.
+pub type Subject = item(Text) | cash(Amount)
+
+// A gift in the will. Its class is one of the rules' `gift_order`, and its label is only passed on.
+pub data Gift { label: Text, subject: Subject, class: Text, destination: Destination }
+
+// What became of a gift. One that fails leaves its value, if any, in the estate.
+pub type Outcome =
+  | stands(Route)
+  // The item is gone, and the rules give its value instead.
+  | cash_for_item(Route)
+  // It fails, since the item is gone.
+  | item_gone
+  // It fails, since nobody can take it.
+  | lapsed
+
+// The working for one gift. An item counts at its value.
+pub data GiftLine {
+  gift: Gift,
+  outcome: Outcome,
+  // The gift's full value, or 0 if it failed.
+  due: Amount,
+  // How much less than `due` is paid out.
+  reduction: Amount,
+  // The item itself is handed over. One that's reduced has to be sold, unless its takers pay in
+  // the difference.
+  is_in_kind: Bool,
+  payout: Payout,
+}
+
+// A gift, before anything is taken off it.
+data Entitlement { outcome: Outcome, due: Amount }
+
+// Returns a line for each gift, paying them out of `fund`.
+pub fn pay(
+  fund: Amount,
+  gifts: [Gift],
+  assets: [Asset],
+  rules: Rules,
+  succession: Succession,
+) -> List<GiftLine> fails Problem {
+  claim if succeeds { are_settled(result, gifts, rules.gift_order) }
+  claim if succeeds {
+    total_paid(result) == min(fund, result.sum(line => line.due))
+  }
+
+  claim if succeeds and total_paid(result) < fund { result.all(line => line.reduction == 0) }
+  claim if succeeds {
+    every line in result {
+      line.payout.adds_up() and line.payout.is_only_for(succession.family.survivors)
+    }
+  }
+
+  priority.check_order(rules.gift_order)
+  check_items_given_once(gifts)
+  assets_by_name = Map.of(assets, asset => (asset.name, asset))
+  entitlements = gifts.map(gift => assess(gift, assets_by_name, rules.gone_items, succession))
+  _ = money.total(entitlements.map(entitlement => entitlement.due))
+
+  ranks = gifts.map(gift => priority.rank_of(gift.class, rules.gift_order))
+  demands =
+    List.filled_by(gifts.size, at => Demand { rank: ranks[at], amount: entitlements[at].due })
+  payments = priority.pay(fund, demands)
+  List.filled_by(gifts.size, at => line_for(gifts[at], entitlements[at], payments[at], succession))
+}
+
+pub spec fn total_paid(lines: [GiftLine]) -> money.Money { lines.sum(line => line.payout.amount) }
+
+// Whether there's a line for each gift, a class is reduced only once those below it are exhausted,
+// and the gifts of one class are reduced in proportion.
+pub spec fn are_settled(lines: [GiftLine], gifts: [Gift], order: [Text]) -> Bool {
+  lines.size == gifts.size
+    and every at, line in lines {
+      line.gift == gifts[at] and line.payout.amount + line.reduction == line.due
+    }
+    and every line in lines {
+      every other in lines {
+        if line.reduction > 0 and priority.outranks(line.gift.class, other.gift.class, order) {
+          other.payout.amount == 0
+        }
+      }
+    }
+    and every line in lines {
+      every other in lines {
+        if line.gift.class == other.gift.class {
+          money.is_no_better_paid(line.payout.amount, line.due, other.payout.amount, other.due)
+        }
+      }
+    }
+}
+
+fn check_items_given_once(gifts: [Gift]) fails Problem {
+  items: List<Text> =
+    gifts.filter_map(gift => if gift.subject is :item(name) { name } else { none })
+  if names.first_repeat(items) is some(name) { fail :item_given_twice(name) }
+}
+
+fn assess(
+  gift: Gift,
+  assets: Map<Text, Asset>,
+  gone_items: GoneItems,
+  succession: Succession,
+) -> Entitlement fails Problem {
+  claim if succeeds and result.outcome is :item_gone | :lapsed { result.due == 0 }
+
+  (value, is_gone) = match gift.subject {
+    :cash(amount) => (amount, false)
+    :item(name) => {
+      asset = assets.get(name) else fail :unknown_asset(name)
+      (asset.value, asset.is_gone)
+    }
+  }
+
+  found_route = succession.route(gift.destination)
+  if is_gone and gone_items is :gift_fails { return Entitlement { outcome: :item_gone, due: 0 } }
+  route = found_route else return Entitlement { outcome: :lapsed, due: 0 }
+  Entitlement { outcome: if is_gone { :cash_for_item(route) } else { :stands(route) }, due: value }
+}
+
+fn line_for(
+  gift: Gift,
+  entitlement: Entitlement,
+  paid: Amount,
+  succession: Succession,
+) -> GiftLine {
+  Entitlement { outcome, due } = entitlement
+  GiftLine {
+    gift,
+    outcome,
+    due,
+    reduction: due - paid,
+    is_in_kind: gift.subject is :item(_) and outcome is :stands(_) and paid == due,
+    payout: match outcome {
+      :stands(route) | :cash_for_item(route) => succession.hand_over(paid, route.taker)
+      :item_gone | :lapsed => payout.nothing()
+    },
+  }
+}

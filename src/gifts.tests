@@ -1,0 +1,72 @@
+import ./examples { morgans_succession, receipts, to, usual_rules }
+import ./money { Money }
+
+const equipment: List<Asset> = [
+  Asset { name: "laptop", value: 100 },
+  Asset { name: "rack", value: 40, is_gone: true },
+]
+
+fn item(name: Text, beneficiary: Text) -> Gift {
+  Gift { label: name, subject: :item(name), class: "item", destination: to(beneficiary) }
+}
+
+fn cash(amount: Amount, beneficiary: Text, class: Text = "cash") -> Gift {
+  Gift { label: "cash", subject: :cash(amount), class, destination: to(beneficiary) }
+}
+
+fn lines(fund: Amount, gifts: [Gift], gone_items: GoneItems = :gift_fails) -> List<GiftLine> {
+  rules = Rules { ..usual_rules(), gone_items }
+  pay(fund, gifts, equipment, rules, morgans_succession(rules.anti_lapse))
+}
+
+fn paid(fund: Amount, gifts: [Gift]) -> List<Amount> {
+  lines(fund, gifts).map(line => line.payout.amount)
+}
+
+test "cash is reduced first and in proportion, then items, and protected gifts last" {
+  gifts = [cash(60, "Ann"), item("laptop", "Friend"), cash(20, "Dee"), cash(10, "Fay", "protected")]
+  expect paid(500, gifts) == [60, 100, 20, 10]
+  expect paid(150, gifts) == [30, 100, 10, 10]
+  expect paid(110, gifts) == [0, 100, 0, 10]
+  expect paid(35, gifts) == [0, 25, 0, 10]
+  expect paid(4, gifts) == [0, 0, 0, 4]
+}
+
+test "an item is handed over only if nothing is taken off it" {
+  expect lines(100, [item("laptop", "Friend")])[0] is GiftLine { is_in_kind: true, .. }
+  short = lines(99.99, [item("laptop", "Friend")])[0]
+  expect not short.is_in_kind and short.reduction == 0.01
+  expect not lines(100, [cash(1, "Friend")])[0].is_in_kind
+}
+
+test "a gift of an item that's gone fails, unless the rules give cash instead" {
+  failed = lines(500, [item("rack", "Friend")])[0]
+  expect failed.outcome == :item_gone and failed.due == 0 and failed.payout.portions.is_empty()
+
+  replaced = lines(500, [item("rack", "Friend")], :cash_instead)[0]
+  expect replaced.outcome is :cash_for_item(_) and not replaced.is_in_kind
+  expect receipts(replaced.payout.portions) == "Friend 40.00"
+  expect lines(500, [item("rack", "Late friend")], :cash_instead)[0].outcome == :lapsed
+}
+
+test "a gift that lapses leaves more for the others" {
+  gifts = [item("laptop", "Late friend"), cash(100, "Ann")]
+  expect lines(100, gifts)[0].outcome == :lapsed
+  expect paid(100, gifts) == [0, 100]
+}
+
+test "a redirected gift is reduced like any other, and then divided" {
+  line = lines(50, [cash(80, "Bob"), cash(20, "Ann")])[0]
+  expect receipts(line.payout.portions) == "Dee 20.00, Fay 10.00, Gus 10.00"
+}
+
+test "a mistake is refused even in a gift that would fail" {
+  expect lines(1, [item("lapptop", "Late friend")]) fails :unknown_asset("lapptop")
+  expect lines(1, [item("rack", "Freind")]) fails :unknown_person("Freind")
+  expect lines(1, [cash(1, "Late friend", "csah")]) fails :unknown_class("csah")
+  expect lines(1, [item("rack", "Ann"), item("rack", "Dee")]) fails :item_given_twice("rack")
+}
+
+test "gifts that are too large to add up are refused" {
+  expect lines(1, [cash(Money.units(Int.max_value()), "Ann"), cash(0.01, "Dee")]) fails :too_large
+}
