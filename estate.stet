@@ -6,6 +6,7 @@ import ./src/family { Family, Person }
 import ./src/gifts { Gift, GiftLine }
 import ./src/money { Amount }
 import ./src/problem { Problem }
+import ./src/remainder { Remainder, Share }
 import ./src/rules { Rules }
 import ./src/succession { Succession }
 
@@ -16,6 +17,8 @@ pub data Estate {
   // The family tree, and everyone else that the will or the rules name.
   people: List<Person>,
   gifts: List<Gift>,
+  // How the will divides what's left after the debts and the gifts.
+  remainder: List<Share>,
 }
 
 // A worked distribution. Its lines are in the order that they were given in.
@@ -26,9 +29,10 @@ pub data Distribution {
   debts_paid: Amount,
   gifts: List<GiftLine>,
   gifts_paid: Amount,
+  remainder: Remainder,
 }
 
-// Pays the debts of an estate, and then its gifts.
+// Pays the debts of an estate, then its gifts, and divides what's left.
 export fn distribute(estate: Estate, rules: Rules) -> Distribution fails Problem {
   estate_value = assets.estate_value(estate.assets)
   succession = Succession.new(Family.new(estate.people), rules.anti_lapse, rules.branching)
@@ -39,5 +43,16 @@ export fn distribute(estate: Estate, rules: Rules) -> Distribution fails Problem
   gift_lines = gifts.pay(estate_value - debts_paid, estate.gifts, estate.assets, rules, succession)
   gifts_paid = gift_lines.sum(line => line.payout.amount)
 
-  Distribution { estate_value, debts: debt_lines, debts_paid, gifts: gift_lines, gifts_paid }
+  left = estate_value - debts_paid - gifts_paid
+  divided =
+    remainder.divide(left, estate.remainder, rules.failed_shares, rules.heirs_at_law, succession)
+
+  Distribution {
+    estate_value,
+    debts: debt_lines,
+    debts_paid,
+    gifts: gift_lines,
+    gifts_paid,
+    remainder: divided,
+  }
 }

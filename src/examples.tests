@@ -39,6 +39,8 @@ pub fn usual_rules() -> Rules {
     gone_items: :gift_fails,
     anti_lapse: :descendants_of(["Morgan"]),
     branching: :at_children,
+    failed_shares: :to_other_shares,
+    heirs_at_law: [],
   }
 }
 

@@ -1,5 +1,7 @@
 // Why a case can't be worked out. Each of these needs the adviser to correct something.
 
+import ./money { Amount }
+
 // A reason to refuse a case. A name has to match exactly, so that a slip of the pen can't quietly
 // make a gift fail.
 pub type Problem =
@@ -17,6 +19,8 @@ pub type Problem =
   | unknown_person(Text)
   // The family tree has a loop, and this person is on it.
   | own_ancestor(Text)
+  // This much is left, and neither the will nor the heirs at law have anyone to take it.
+  | no_heir(Amount)
 
 Problem is Shown {
   fn text(self) -> Text {
@@ -30,6 +34,8 @@ Problem is Shown {
       :person_listed_twice(name) => "the person \"{name}\" is listed twice"
       :unknown_person(name) => "the person \"{name}\" isn't listed"
       :own_ancestor(name) => "the family tree makes \"{name}\" their own ancestor"
+      :no_heir(amount) =>
+        "{amount} is left with nobody to take it, so name an heir at law who survived"
     }
   }
 }

@@ -1,6 +1,7 @@
 // The law, as the adviser says it applies to this estate.
 
 import ./family { Branching }
+import ./remainder { FailedShares, Share }
 import ./succession { AntiLapse }
 
 // The rules that apply. None has a default, since each is a legal judgment.
@@ -12,6 +13,10 @@ pub data Rules {
   gone_items: GoneItems,
   anti_lapse: AntiLapse,
   branching: Branching,
+  failed_shares: FailedShares,
+  // Who takes what the will doesn't dispose of. These work like the will's shares of the remainder,
+  // and if one fails the others take it.
+  heirs_at_law: List<Share>,
 }
 
 // What becomes of a gift of an item that's gone.

@@ -1,8 +1,8 @@
 //! The estate of Morgan, a software maintainer.
 
 use stet_estate::{
-    AntiLapse, Asset, Branching, Debt, Destination, Estate, Gift, GoneItems, Money, Person, Rules,
-    Subject, Taker,
+    AntiLapse, Asset, Branching, Debt, Destination, Estate, FailedShares, Gift, GoneItems, Money,
+    Person, Rules, Share, Subject, Taker,
 };
 
 /// Reads an amount that's written in this program, such as "19.90".
@@ -45,6 +45,7 @@ pub fn estate() -> Estate {
             cash("Clause 4", "10000.00", to("Compiler Fund")),
             cash("Clause 5", "5000.00", to("Docs Project")),
         ],
+        remainder: vec![share("Clause 6(a)", 1, to("Ann")), share("Clause 6(b)", 1, to("Bob"))],
     }
 }
 
@@ -55,6 +56,12 @@ pub fn rules() -> Rules {
         gone_items: GoneItems::GiftFails,
         anti_lapse: AntiLapse::DescendantsOf(names(&["Morgan"])),
         branching: Branching::AtChildren,
+        failed_shares: FailedShares::ToOtherShares,
+        heirs_at_law: vec![share(
+            "Morgan's descendants",
+            1,
+            Destination::with_defaults(Taker::DescendantsOf("Morgan".into())),
+        )],
     }
 }
 
@@ -94,6 +101,10 @@ pub fn cash(label: &str, amount: &str, destination: Destination) -> Gift {
         class: "cash".into(),
         destination,
     }
+}
+
+pub fn share(label: &str, weight: i64, destination: Destination) -> Share {
+    Share { label: label.into(), weight, destination }
 }
 
 fn names(names: &[&str]) -> Vec<String> {

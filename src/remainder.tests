@@ -1,0 +1,54 @@
+import ./examples { morgans_succession, receipts, to }
+
+fn share(weight: Weight, name: Text) -> Share {
+  Share { label: name, weight, destination: to(name) }
+}
+
+fn divided(
+  amount: Amount,
+  shares: [Share],
+  failed_shares: FailedShares,
+  heirs: [Share] = [],
+) -> Remainder {
+  divide(amount, shares, failed_shares, heirs, morgans_succession(:descendants_of(["Morgan"])))
+}
+
+fn paid(lines: [ShareLine]) -> Text { receipts(lines.flat_map(line => line.payout.portions)) }
+
+test "the remainder is divided by weight, and a dead heir's share by branch" {
+  result = divided(100, [share(1, "Ann"), share(2, "Bob")], each(FailedShares.all))
+  expect paid(result.shares) == "Ann 33.33, Dee 33.34, Fay 16.67, Gus 16.66"
+  expect result.undisposed == 0
+}
+
+test "a failed share goes to the other shares or to the heirs at law, as the rules say" {
+  shares = [share(1, "Ann"), share(4, "Cat"), share(3, "Friend")]
+  heirs = [share(1, "Late friend"), share(1, "Dee")]
+
+  others = divided(80, shares, :to_other_shares, heirs)
+  expect paid(others.shares) == "Ann 20.00, Friend 60.00" and others.shares[1].route is none
+  expect paid(others.heirs_at_law) == "Dee 0.00"
+
+  by_law = divided(80, shares, :to_heirs_at_law, heirs)
+  expect paid(by_law.shares) == "Ann 10.00, Friend 30.00" and by_law.undisposed == 40
+  expect paid(by_law.heirs_at_law) == "Dee 40.00"
+}
+
+test "the heirs at law take it all if the will has no share that stands" {
+  heirs = [share(1, "Dee")]
+  expect paid(divided(7, [share(1, "Cat")], each(FailedShares.all), heirs).heirs_at_law)
+    == "Dee 7.00"
+  expect paid(divided(7, [], each(FailedShares.all), heirs).heirs_at_law) == "Dee 7.00"
+}
+
+test "money that nobody can take is refused, but an empty remainder needs no heir" {
+  expect divided(8, [share(3, "Ann"), share(1, "Cat")], :to_heirs_at_law) fails :no_heir(2)
+  expect divided(8, [], :to_other_shares, [share(1, "Cat")]) fails :no_heir(8)
+  expect divided(0, [], :to_other_shares).amount == 0
+}
+
+test "an heir at law's name is checked even if nothing passes to them" {
+  expect divided(8, [share(1, "Ann")], :to_other_shares, [share(1, "De")]) fails :unknown_person(
+    "De"
+  )
+}
