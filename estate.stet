@@ -5,6 +5,7 @@ import ./src/debts { Debt, DebtLine }
 import ./src/family { Family, Person }
 import ./src/gifts { Gift, GiftLine }
 import ./src/money { Amount }
+import ./src/payout { Payout, Portion }
 import ./src/problem { Problem }
 import ./src/remainder { Remainder, Share }
 import ./src/rules { Rules }
@@ -30,10 +31,57 @@ pub data Distribution {
   gifts: List<GiftLine>,
   gifts_paid: Amount,
   remainder: Remainder,
+  // What each beneficiary receives in all, with items counted at their value.
+  beneficiaries: List<Portion>,
 }
 
 // Pays the debts of an estate, then its gifts, and divides what's left.
 export fn distribute(estate: Estate, rules: Rules) -> Distribution fails Problem {
+  // **Every cent is accounted for.**
+  claim if succeeds {
+    result.estate_value
+        == estate.assets.filter(asset => not asset.is_gone).sum(asset => asset.value)
+      and result.debts_paid == result.debts.sum(line => line.paid)
+      and result.gifts_paid == gifts.total_paid(result.gifts)
+      and result.debts_paid + result.gifts_paid + result.remainder.amount == result.estate_value
+      and result.debts_paid + payout.total(result.beneficiaries) == result.estate_value
+  }
+
+  // Each beneficiary's total is the sum of their own portions.
+  claim if succeeds {
+    payout.is_pool_of(result.beneficiaries, result.payouts().flat_map(paid => paid.portions))
+  }
+
+  // **Creditors come first.**
+  claim if succeeds and result.debts.any(line => line.unpaid > 0) {
+    every beneficiary in result.beneficiaries { beneficiary.amount == 0 }
+  }
+
+  // **A protected gift is cut last,** and **equals lose equally.**
+  claim if succeeds {
+    debts.are_settled(result.debts, estate.debts, rules.debt_order)
+  }
+
+  claim if succeeds {
+    gifts.are_settled(result.gifts, estate.gifts, rules.gift_order)
+  }
+
+  claim if succeeds and result.gifts.any(line => line.reduction > 0) {
+    result.remainder.amount == 0
+  }
+
+  // **A family's share stays whole.**
+  claim if succeeds {
+    every paid in result.payouts() { paid.adds_up() }
+  }
+
+  // **Nothing goes to someone who died first.**
+  claim if succeeds {
+    every beneficiary in result.beneficiaries {
+      family.is_survivor(estate.people, beneficiary.name)
+    }
+  }
+
   estate_value = assets.estate_value(estate.assets)
   succession = Succession.new(Family.new(estate.people), rules.anti_lapse, rules.branching)
 
@@ -47,6 +95,13 @@ export fn distribute(estate: Estate, rules: Rules) -> Distribution fails Problem
   divided =
     remainder.divide(left, estate.remainder, rules.failed_shares, rules.heirs_at_law, succession)
 
+  payouts = gift_lines.map(line => line.payout)
+    + divided.shares.map(line => line.payout)
+    + divided.heirs_at_law.map(line => line.payout)
+  beneficiaries = payout.totals(payouts)
+  prove every paid in payouts { paid.is_only_for(succession.family.survivors) }
+  prove every beneficiary in beneficiaries { succession.family.survivors.has(beneficiary.name) }
+
   Distribution {
     estate_value,
     debts: debt_lines,
@@ -54,5 +109,12 @@ export fn distribute(estate: Estate, rules: Rules) -> Distribution fails Problem
     gifts: gift_lines,
     gifts_paid,
     remainder: divided,
+    beneficiaries,
   }
+}
+
+spec fn Distribution.payouts(self) -> [Payout] {
+  @gifts.map(line => line.payout)
+    + @remainder.shares.map(line => line.payout)
+    + @remainder.heirs_at_law.map(line => line.payout)
 }

@@ -84,8 +84,30 @@ fn divide_equally(share: Portion, heads: [Text]) -> Descent {
   Descent { ancestor: share.name, amount: share.amount, branches }
 }
 
+// Returns what each person receives from all of `payouts`.
+pub fn totals(payouts: [Payout]) -> List<Portion> {
+  proved require every payout in payouts { payout.adds_up() }
+  claim total(result) == payouts.sum(payout => payout.amount)
+  claim is_pool_of(result, payouts.flat_map(payout => payout.portions))
+  claim every entry in result {
+    any payout in payouts {
+      any portion in payout.portions { portion.name == entry.name }
+    }
+  }
+
+  var portions = List<Portion>()
+  for at, payout in payouts {
+    invariant portions == payouts[..at].flat_map(done => done.portions)
+    invariant total(portions) == payouts[..at].sum(done => done.amount)
+
+    portions.extend(payout.portions)
+  }
+
+  pooled(portions)
+}
+
 // Adds up the portions of each person, in the order that the names first appear.
-pub fn pooled(portions: [Portion]) -> List<Portion> {
+fn pooled(portions: [Portion]) -> List<Portion> {
   claim total(result) == total(portions)
   claim is_pool_of(result, portions)
 
@@ -96,6 +118,7 @@ pub fn pooled(portions: [Portion]) -> List<Portion> {
       any done in portions[..at] { done.name == name }
     }
 
+    invariant every done in portions[..at] { totals.has(done.name) }
     invariant every name: Text { (totals.get(name) else 0) == total_for(name, portions[..at]) }
 
     totals.get_or_insert(portion.name, 0) += portion.amount
@@ -104,12 +127,18 @@ pub fn pooled(portions: [Portion]) -> List<Portion> {
   totals.map((name, amount) => Portion { name, amount })
 }
 
-// Whether each entry of `pool` is for someone in `portions`, and is all that those give them.
+// Whether `pool` has one entry for each person in `portions`, which is all that those give them.
 pub spec fn is_pool_of(pool: [Portion], portions: [Portion]) -> Bool {
-  every entry in pool {
-    entry.amount == total_for(entry.name, portions)
-      and any portion in portions { portion.name == entry.name }
-  }
+  every entry in pool { entry.amount == total_for(entry.name, portions) }
+    and every entry in pool {
+      any portion in portions { portion.name == entry.name }
+    }
+    and every portion in portions {
+      any entry in pool { entry.name == portion.name }
+    }
+    and every at, entry in pool {
+      every earlier in pool[..at] { earlier.name != entry.name }
+    }
 }
 
 pub spec fn total(portions: [Portion]) -> Money { portions.sum(portion => portion.amount) }

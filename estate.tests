@@ -1,0 +1,50 @@
+import ./src/examples { morgans_people, receipts, to, usual_rules }
+import ./src/succession { Destination }
+
+// Morgan leaves a laptop and a rack to a friend, cash to Ann, and the rest to the family.
+fn morgans_estate(owed: Amount) -> Estate {
+  Estate {
+    assets: [
+      Asset { name: "savings", value: 900 },
+      Asset { name: "laptop", value: 100 },
+      Asset { name: "rack", value: 40, is_gone: true },
+    ],
+    debts: [Debt { creditor: "Bank", class: "ordinary", amount: owed }],
+    people: morgans_people(),
+    gifts: [
+      Gift { label: "1", subject: :item("laptop"), class: "item", destination: to("Friend") },
+      Gift { label: "2", subject: :item("rack"), class: "item", destination: to("Friend") },
+      Gift { label: "3", subject: :cash(200), class: "cash", destination: to("Ann") },
+      Gift { label: "4", subject: :cash(50), class: "cash", destination: to("Late friend") },
+    ],
+    remainder: [
+      Share { label: "5", weight: 1, destination: Destination { to: :descendants_of("Morgan") } },
+    ],
+  }
+}
+
+fn received(owed: Amount) -> Text {
+  receipts(distribute(morgans_estate(owed), usual_rules()).beneficiaries)
+}
+
+test "a lapsed gift falls into the remainder, and each beneficiary has one total" {
+  expect received(300) == "Friend 100.00, Ann 400.00, Dee 100.00, Fay 50.00, Gus 50.00"
+}
+
+test "as debts grow they take the remainder, then the cash, and then the items" {
+  expect received(699.99) == "Friend 100.00, Ann 200.01, Dee 0.00, Fay 0.00, Gus 0.00"
+  expect received(700.01) == "Friend 100.00, Ann 199.99, Dee 0.00, Fay 0.00, Gus 0.00"
+  expect received(900.01) == "Friend 99.99, Ann 0.00, Dee 0.00, Fay 0.00, Gus 0.00"
+}
+
+test "an insolvent estate pays what it has to its creditors" {
+  result = distribute(morgans_estate(1500), usual_rules())
+  expect result.debts_paid == 1000 and result.debts[0].unpaid == 500
+  expect result.beneficiaries.all(beneficiary => beneficiary.amount == 0)
+}
+
+test "an empty estate has an empty distribution" {
+  estate = Estate { assets: [], debts: [], people: [], gifts: [], remainder: [] }
+  result = distribute(estate, Rules { ..usual_rules(), anti_lapse: :nobody })
+  expect result.estate_value == 0 and result.beneficiaries.is_empty()
+}
