@@ -82,6 +82,21 @@ export fn distribute(estate: Estate, rules: Rules) -> Distribution fails Problem
     }
   }
 
+  // A gift is due at its full value unless it fails, and is never redirected from a survivor.
+  claim if succeeds {
+    every line in result.gifts {
+      gifts.is_valued_by(estate.assets, line.gift.subject, line.outcome, line.due)
+    }
+  }
+
+  claim if succeeds {
+    every line in result.gifts {
+      if line.gift.destination.to is :person(name) and family.is_survivor(estate.people, name) {
+        line.is_kept_for(name)
+      }
+    }
+  }
+
   estate_value = assets.estate_value(estate.assets)
   succession = Succession.new(Family.new(estate.people), rules.anti_lapse, rules.branching)
 

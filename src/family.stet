@@ -34,6 +34,12 @@ pub fn Family.new(people: [Person]) -> Family fails Problem {
     every name in result.survivors { is_survivor(people, name) }
   }
 
+  claim if succeeds {
+    every person in people {
+      if person.survived { result.survivors.has(person.name) }
+    }
+  }
+
   parents = parents_by_name(people)
   check_for_loops(people)
 

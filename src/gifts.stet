@@ -62,10 +62,29 @@ pub fn pay(
     }
   }
 
+  claim if succeeds {
+    every line in result {
+      is_valued_by(assets, line.gift.subject, line.outcome, line.due)
+    }
+  }
+
+  claim if succeeds {
+    every line in result {
+      if line.gift.destination.to is :person(name) and succession.family.survivors.has(name) {
+        line.is_kept_for(name)
+      }
+    }
+  }
+
   priority.check_order(rules.gift_order)
   check_items_given_once(gifts)
   assets_by_name = Map.of(assets, asset => (asset.name, asset))
   entitlements = gifts.map(gift => assess(gift, assets_by_name, rules.gone_items, succession))
+  prove every name, asset in assets_by_name { asset.name == name and assets.has(asset) }
+  prove every at, gift in gifts {
+    is_valued_by(assets, gift.subject, entitlements[at].outcome, entitlements[at].due)
+  }
+
   _ = money.total(entitlements.map(entitlement => entitlement.due))
 
   ranks = gifts.map(gift => priority.rank_of(gift.class, rules.gift_order))
@@ -100,6 +119,31 @@ pub spec fn are_settled(lines: [GiftLine], gifts: [Gift], order: [Text]) -> Bool
     }
 }
 
+// Whether `due` is the gift's full value, or nothing if it failed, and `outcome` says that its item
+// is gone only if it is.
+pub spec fn is_valued_by(assets: [Asset], subject: Subject, outcome: Outcome, due: Amount) -> Bool {
+  match subject {
+    :cash(amount) => is_worth(amount, false, outcome, due)
+    :item(name) => any asset in assets {
+      asset.name == name and is_worth(asset.value, asset.is_gone, outcome, due)
+    }
+  }
+}
+
+spec fn is_worth(value: Amount, is_gone: Bool, outcome: Outcome, due: Amount) -> Bool {
+  match outcome {
+    :stands(_) => due == value and not is_gone
+    :cash_for_item(_) => due == value and is_gone
+    :item_gone => due == 0 and is_gone
+    :lapsed => due == 0
+  }
+}
+
+// Whether the gift didn't lapse, and nobody but `name` gets any of it.
+pub spec fn GiftLine.is_kept_for(self, name: Text) -> Bool {
+  @outcome is not :lapsed and @payout.is_all_for(name)
+}
+
 fn check_items_given_once(gifts: [Gift]) fails Problem {
   items: List<Text> =
     gifts.filter_map(gift => if gift.subject is :item(name) { name } else { none })
@@ -112,7 +156,24 @@ fn assess(
   gone_items: GoneItems,
   succession: Succession,
 ) -> Entitlement fails Problem {
+  claim if succeeds {
+    match gift.subject {
+      :cash(amount) => is_worth(amount, false, result.outcome, result.due)
+      :item(name) => assets.get(name) is some(asset)
+        and is_worth(asset.value, asset.is_gone, result.outcome, result.due)
+    }
+  }
+
   claim if succeeds and result.outcome is :item_gone | :lapsed { result.due == 0 }
+  claim if succeeds
+      and gift.destination.to is :person(name)
+      and succession.family.survivors.has(name) {
+    match result.outcome {
+      :stands(route) | :cash_for_item(route) => route.taker == gift.destination.to
+      :item_gone => true
+      :lapsed => false
+    }
+  }
 
   (value, is_gone) = match gift.subject {
     :cash(amount) => (amount, false)

@@ -33,6 +33,10 @@ pub spec fn Payout.is_only_for(self, survivors: Set<Text>) -> Bool {
   every portion in @portions { survivors.has(portion.name) }
 }
 
+pub spec fn Payout.is_all_for(self, name: Text) -> Bool {
+  every portion in @portions { portion.name == name }
+}
+
 pub fn nothing() -> Payout { Payout { amount: 0, descents: [], portions: [] } }
 
 pub fn to_person(name: Text, amount: Amount) -> Payout {
