@@ -1,4 +1,5 @@
 import ./src/examples { morgans_people, receipts, to, usual_rules }
+import ./src/money { Money }
 import ./src/succession { Destination }
 
 // Morgan leaves a laptop and a rack to a friend, cash to Ann, and the rest to the family.
@@ -47,4 +48,30 @@ test "an empty estate has an empty distribution" {
   estate = Estate { assets: [], debts: [], people: [], gifts: [], remainder: [] }
   result = distribute(estate, Rules { ..usual_rules(), anti_lapse: :nobody })
   expect result.estate_value == 0 and result.beneficiaries.is_empty()
+}
+
+test "the largest amounts and weights don't overflow" {
+  most = Int.max_value()
+  value = Money.units(each(0, 1, most - 1, most))
+  owed = Money.units(each(0, 1, most - 1, most))
+  given = each(0, 1, most / 2)
+  gift = Gift {
+    label: "",
+    subject: :cash(Money.units(given)),
+    class: "cash",
+    destination: to("Bob"),
+  }
+
+  share = Share { label: "", weight: each(1, most), destination: to("Bob") }
+  estate = Estate {
+    assets: [Asset { name: "savings", value }],
+    debts: [Debt { creditor: "Bank", class: "ordinary", amount: owed }],
+    people: morgans_people(),
+    gifts: [gift, gift],
+    remainder: [share, share],
+  }
+
+  result = distribute(estate, usual_rules())
+  expect result.debts_paid == min(value, owed)
+  expect result.beneficiaries.sum(beneficiary => beneficiary.amount) == value - result.debts_paid
 }

@@ -1,0 +1,64 @@
+//! Estates far larger than any real one, in the shapes that cost the library most.
+
+use adviser::sample::{self, alive, asset, cash, dead, debt, item, money, share, to};
+use stet_estate::{distribute, Branching, Distribution, Estate, Money, Person, Rules};
+
+const MANY: usize = 100_000;
+
+fn distributed(estate: &Estate, rules: &Rules) -> Distribution {
+    let result = distribute(estate, rules).unwrap();
+    let received: i64 = result.beneficiaries.iter().map(|total| total.amount.units()).sum();
+    assert_eq!(result.debts_paid.units() + received, result.estate_value.units());
+    result
+}
+
+/// An estate of the largest value there is, which all goes to Morgan's child "0".
+fn family_estate(people: Vec<Person>) -> Estate {
+    let mut savings = asset("savings", "0");
+    savings.value = Money::from_units(i64::MAX);
+    Estate {
+        assets: vec![savings],
+        debts: vec![],
+        people: [vec![dead("Morgan", &[]), dead("0", &["Morgan"])], people].concat(),
+        gifts: vec![],
+        remainder: vec![share("all", 1, to("0"))],
+    }
+}
+
+#[test]
+fn many_assets_debts_and_gifts() {
+    let mut estate = sample::estate();
+    for number in 0..MANY {
+        let name = number.to_string();
+        estate.assets.push(asset(&name, "10.00"));
+        estate.debts.push(debt(&name, "ordinary", "0.49"));
+        estate.people.push(alive(&name, &[]));
+        estate.gifts.push(item(&name, &name, to(&name)));
+        estate.gifts.push(cash(&name, "7.77", to("Bob")));
+    }
+
+    let result = distributed(&estate, &sample::rules());
+    assert_eq!(result.remainder.amount, money("0"));
+    assert_eq!(result.gifts.iter().filter(|line| line.is_in_kind).count(), MANY + 2);
+}
+
+#[test]
+fn a_very_wide_family() {
+    let children = (1..=MANY).map(|number| alive(&number.to_string(), &["0"])).collect();
+    let result = distributed(&family_estate(children), &sample::rules());
+    assert_eq!(result.remainder.shares[0].payout.portions.len(), MANY);
+}
+
+#[test]
+fn a_very_deep_family() {
+    let mut line: Vec<_> =
+        (1..=MANY).map(|number| dead(&number.to_string(), &[&(number - 1).to_string()])).collect();
+    line.push(alive("Heir", &[&MANY.to_string()]));
+    let estate = family_estate(line);
+
+    for branching in [Branching::AtChildren, Branching::AtNearestSurvivors] {
+        let result = distributed(&estate, &Rules { branching, ..sample::rules() });
+        assert_eq!(result.beneficiaries[0].name, "Heir");
+        assert_eq!(result.beneficiaries[0].amount.units(), i64::MAX);
+    }
+}
