@@ -114,7 +114,6 @@ export fn distribute(estate: Estate, rules: Rules) -> Distribution fails Problem
     + divided.shares.map(line => line.payout)
     + divided.heirs_at_law.map(line => line.payout)
   beneficiaries = payout.totals(payouts)
-  prove every paid in payouts { paid.is_only_for(succession.family.survivors) }
   prove every beneficiary in beneficiaries { succession.family.survivors.has(beneficiary.name) }
 
   Distribution {

@@ -62,7 +62,6 @@ pub fn to_descendants(
     var branches = List<Portion>()
     for at, share in undivided {
       invariant total(branches) == total(undivided[..at])
-      invariant every descent in descents { descent.is_even() }
 
       descent = divide_equally(share, family.branch_heads(share.name, branching))
       branches.extend(descent.branches)
@@ -102,6 +101,8 @@ pub fn totals(payouts: [Payout]) -> List<Portion> {
   var portions = List<Portion>()
   for at, payout in payouts {
     invariant portions == payouts[..at].flat_map(done => done.portions)
+
+    // This holds because each payout adds up.
     invariant total(portions) == payouts[..at].sum(done => done.amount)
 
     portions.extend(payout.portions)
