@@ -20,3 +20,24 @@
 5. **Nothing goes to someone who died first,** and nobody is given a negative amount.
 6. **Equals lose equally.** Debts or gifts of one class are cut in proportion, to the cent, and
    none is paid more than its amount.
+
+## Other rules
+- Names match exactly, including case and spaces. Every name and class is checked, even one in a
+  gift that fails or a substitute who isn't needed.
+- An item can be given only once. To leave one to two friends, list each half as an asset.
+- An item that's gone fails as gone, even if its beneficiary also died. Cash that replaces one stays
+  in the gift's class.
+- The order of classes alone decides what's reduced. So if a cash gift ranks with or above an item,
+  the item may be reduced to pay it, even with no debts.
+- An item that's listed as worth nothing is handed over even if the estate is insolvent.
+- Anti-lapse is tried for the first choice, and then for each substitute, once none of them can take.
+  It applies to shares of the remainder and to heirs at law too, unless they say `must_survive`.
+- A survivor takes the whole of their branch, so their own children get none of it.
+- Where branches start at the children, someone who descends through two lines inherits through
+  both. Where they start at the nearest survivors, each member of that generation heads one branch.
+- Each division rounds down, and gives the odd cents to the parts that lost the most, or to the
+  earliest listed on a tie. A family is divided one generation at a time, so two branches differ by a
+  cent at most.
+- Someone whose gift or share comes to nothing is still listed, with 0.00.
+- Amounts are in one currency with two decimal places. The assets, the debts and the gifts that stand
+  may each add up to 2^63 - 1 cents.
