@@ -23,6 +23,8 @@ pub fn pay(fund: Amount, debts: [Debt], order: [Text]) -> List<DebtLine> fails P
   }
 
   priority.check_order(order)
+
+  // This refuses amounts whose sum would overflow in `priority.pay`.
   _ = money.total(debts.map(debt => debt.amount))
   demands =
     debts.map(debt => Demand { rank: priority.rank_of(debt.class, order), amount: debt.amount })

@@ -85,6 +85,7 @@ pub fn pay(
     is_valued_by(assets, gift.subject, entitlements[at].outcome, entitlements[at].due)
   }
 
+  // This refuses amounts whose sum would overflow in `priority.pay`.
   _ = money.total(entitlements.map(entitlement => entitlement.due))
 
   ranks = gifts.map(gift => priority.rank_of(gift.class, rules.gift_order))

@@ -22,7 +22,8 @@ pub spec fn outranks(class: Text, other: Text, order: [Text]) -> Bool {
 }
 
 // Returns what each demand is paid. The ranks are paid in full, in order, until one can't be. That
-// rank shares what's left in proportion to its amounts, and later ranks get nothing.
+// rank shares what's left in proportion to its amounts, and later ranks get nothing. The amounts
+// have to have a sum that fits in a Money.
 pub fn pay(fund: Amount, demands: [Demand]) -> List<Amount> {
   claim result.size == demands.size
   claim result.sum() == min(fund, demands.sum(demand => demand.amount))
