@@ -4,6 +4,7 @@ import ./money { Money }
 const equipment: List<Asset> = [
   Asset { name: "laptop", value: 100 },
   Asset { name: "rack", value: 40, is_gone: true },
+  Asset { name: "stickers", value: 0 },
 ]
 
 fn item(name: Text, beneficiary: Text) -> Gift {
@@ -39,6 +40,21 @@ test "an item is handed over only if nothing is taken off it" {
   expect not lines(100, [cash(1, "Friend")])[0].is_in_kind
 }
 
+test "an item that passes to descendants is handed over in kind too" {
+  saved = item("laptop", "Bob")
+  named = Gift { ..saved, destination: Destination { to: :descendants_of("Bob") } }
+  gift = each(saved, named)
+  line = lines(100, [gift])[0]
+  expect line.is_in_kind and receipts(line.payout.portions) == "Dee 50.00, Fay 25.00, Gus 25.00"
+  expect not lines(99.99, [gift])[0].is_in_kind
+}
+
+test "an item that's worth nothing is handed over even if no money is left, unless it lapses" {
+  fund = Amount(each(0, 500))
+  expect lines(fund, [item("stickers", "Friend"), cash(10, "Ann", "protected")])[0].is_in_kind
+  expect not lines(fund, [item("stickers", "Late friend")])[0].is_in_kind
+}
+
 test "a gift of an item that's gone fails, unless the rules give cash instead" {
   failed = lines(500, [item("rack", "Friend")])[0]
   expect failed.outcome == :item_gone and failed.due == 0 and failed.payout.portions.is_empty()
@@ -47,6 +63,10 @@ test "a gift of an item that's gone fails, unless the rules give cash instead" {
   expect replaced.outcome is :cash_for_item(_) and not replaced.is_in_kind
   expect receipts(replaced.payout.portions) == "Friend 40.00"
   expect lines(500, [item("rack", "Late friend")], :cash_instead)[0].outcome == :lapsed
+}
+
+test "an item that's gone fails as gone, even if its beneficiary also died" {
+  expect lines(500, [item("rack", each("Late friend", "Bob"))])[0].outcome == :item_gone
 }
 
 test "a gift that lapses leaves more for the others" {
@@ -65,6 +85,12 @@ test "a mistake is refused even in a gift that would fail" {
   expect lines(1, [item("rack", "Freind")]) fails :unknown_person("Freind")
   expect lines(1, [cash(1, "Late friend", "csah")]) fails :unknown_class("csah")
   expect lines(1, [item("rack", "Ann"), item("rack", "Dee")]) fails :item_given_twice("rack")
+}
+
+test "a class can't have two places in the order, even if no gift is in it" {
+  rules = Rules { ..usual_rules(), gift_order: ["cash", "item", "cash"] }
+  gifts = List.filled(each(0, 1), cash(1, "Ann"))
+  expect pay(1, gifts, equipment, rules, morgans_succession()) fails :class_listed_twice("cash")
 }
 
 test "gifts that are too large to add up are refused" {
