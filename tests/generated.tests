@@ -3,12 +3,13 @@
 
 import random { Rng }
 import ./model
-import /estate { Estate }
+import /estate { Distribution, Estate }
 import /src/assets { Asset }
 import /src/debts { Debt }
 import /src/family { Branching, Person }
 import /src/gifts { Gift }
 import /src/money { Amount, Money }
+import /src/payout { Portion }
 import /src/remainder { FailedShares, Share }
 import /src/rules { GoneItems, Rules }
 import /src/succession { Destination, Taker }
@@ -20,12 +21,22 @@ test "the library agrees with the model, to the cent" (seed: u64) {
   var rng = random.new(seed)
   for _ in 0..10 {
     rules = some_rules(edit rng)
-    expect_agreement(some_estate(edit rng), rules)
+    case = some_estate(edit rng, 1)
+    result = agreed_distribution(case, rules) else continue
+    expect_line_by_line(result, case.people, rules)
   }
 }
 
-// The two round differently where lines of descent meet, so this uses an amount that every
-// generation of eight people divides exactly.
+test "they agree on the odd cents when lines of descent meet" (seed: u64) {
+  var rng = random.new(seed)
+  for _ in 0..10 {
+    rules = some_rules(edit rng)
+    _ = agreed_distribution(some_estate(edit rng, 3), rules)
+  }
+}
+
+// Following each line on its own rounds differently where lines meet, so this uses an amount that
+// every generation of eight people divides exactly.
 test "they agree when people inherit through several parents" (seed: u64, branching: Branching) {
   var rng = random.new(seed)
   heirs = Share { label: "", weight: 1, destination: Destination { to: :descendants_of("0") } }
@@ -38,23 +49,38 @@ test "they agree when people inherit through several parents" (seed: u64, branch
     remainder: [heirs],
   }
 
-  expect_agreement(estate, rules)
+  result = agreed_distribution(estate, rules) else return
+  expect_line_by_line(result, estate.people, rules)
 }
 
-fn expect_agreement(case: Estate, rules: Rules) {
-  expected = model.distribute(case, rules)
-  result = estate.distribute(case, rules) catch problem {
-    expect expected.unclaimed > 0 and problem == :no_heir(Money.units(expected.unclaimed))
-    return
+// Expects every line of the working to be the model's. Returns none if both refuse the case.
+fn agreed_distribution(case: Estate, rules: Rules) -> Distribution? {
+  expected = model.distribute(case, rules) catch expected_problem {
+    _ = estate.distribute(case, rules) catch problem {
+      expect problem == expected_problem
+      return none
+    }
+
+    panic("only the model refused the case: {expected_problem}")
   }
 
-  expect expected.unclaimed == 0
-  expect result.debts.map(line => line.paid.units) == expected.debts_paid
-  expect Map.of(result.beneficiaries, each_one => (each_one.name, each_one.amount.units))
-    == expected.received
+  result = estate.distribute(case, rules)
+  expect result == expected
+  result
 }
 
-fn some_estate(edit rng: Rng) -> Estate {
+fn expect_line_by_line(result: Distribution, people: [Person], rules: Rules) {
+  shares = result.remainder.shares + result.remainder.heirs_at_law
+  for paid in result.gifts.map(line => line.payout) + shares.map(line => line.payout) {
+    first = paid.descents.first() else continue
+    expected =
+      model.line_by_line(Portion { name: first.ancestor, amount: paid.amount }, people, rules)
+    expect paid.portions.sorted_by(portion => portion.name[..])
+      == expected.sorted_by(portion => portion.name[..])
+  }
+}
+
+fn some_estate(edit rng: Rng, most_parents: Size) -> Estate {
   assets = List.filled_by(1 + rng.below(6), at => {
     Asset { name: "{at}", value: some_amount(edit rng), is_gone: rng.below(4) == 0 }
   })
@@ -77,7 +103,7 @@ fn some_estate(edit rng: Rng) -> Estate {
   Estate {
     assets,
     debts,
-    people: some_people(edit rng, 1),
+    people: some_people(edit rng, most_parents),
     gifts,
     remainder: some_shares(edit rng),
   }

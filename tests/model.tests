@@ -1,45 +1,103 @@
-// A slow, plain version of the rules, which counts in cents. It uses the library's types and none
-// of its code. It follows each line of descent on its own, where the library pools them.
+// A slow, plain version of the rules, which counts in cents and writes out the whole working. It
+// uses the library's types and none of its code.
 
-import /estate { Estate }
+import /estate { Distribution, Estate }
+import /src/debts { DebtLine }
 import /src/family { Person }
+import /src/gifts { Gift, GiftLine, Outcome }
+import /src/money { Amount, Money }
+import /src/payout { Descent, Payout, Portion }
+import /src/problem { Problem }
 import /src/rules { Rules }
-import /src/remainder { Share }
-import /src/succession { Destination, Taker }
+import /src/remainder { Remainder, Share, ShareLine }
+import /src/succession { Destination, Route, Taker }
 
-pub data Answer { debts_paid: List<Int>, received: Map<Text, Int> = Map(), unclaimed: Int = 0 }
-
-pub fn distribute(estate: Estate, rules: Rules) -> Answer {
-  var left = estate.assets.sum(asset => if asset.is_gone { 0 } else { asset.value.units })
-  owed = estate.debts.map(debt => (debt.class, debt.amount.units))
-  var answer = Answer { debts_paid: pay_in_order(edit left, owed, rules.debt_order) }
-
-  takers = estate.gifts.map(gift => taker_for(gift.destination, estate.people, rules))
-  var due = List<(Text, Int)>(), standing = List<Taker>()
-  for at, gift in estate.gifts {
-    taker = takers[at] else continue
-    match gift.subject {
-      :cash(amount) => due.push((gift.class, amount.units))
-      :item(name) => {
-        asset = estate.assets.first_where(asset => asset.name == name) else panic("it's listed")
-        if asset.is_gone and rules.gone_items == :gift_fails { continue }
-        due.push((gift.class, asset.value.units))
-      }
-    }
-
-    standing.push(taker)
-  }
-
-  for at, cents in pay_in_order(edit left, due, rules.gift_order) {
-    give(edit answer.received, standing[at], cents, estate.people, rules)
-  }
-
+// The case has to be free of mistakes, so it's only refused if it has no heir.
+pub fn distribute(estate: Estate, rules: Rules) -> Distribution fails Problem {
+  value = estate.assets.sum(asset => if asset.is_gone { 0 } else { asset.value.units })
+  var left = value
+  debts = pay_debts(edit left, estate, rules)
+  after_debts = left
+  gifts = pay_gifts(edit left, estate, rules)
+  after_gifts = left
   keeps_failed = rules.failed_shares == :to_heirs_at_law
-  left =
-    give_shares(edit answer.received, left, estate.remainder, keeps_failed, estate.people, rules)
-  answer.unclaimed =
-    give_shares(edit answer.received, left, rules.heirs_at_law, false, estate.people, rules)
-  answer
+  shares = pay_shares(edit left, estate.remainder, keeps_failed, estate.people, rules)
+  undisposed = left
+  heirs_at_law = pay_shares(edit left, rules.heirs_at_law, false, estate.people, rules)
+  if left > 0 { fail :no_heir(amount_of(left)) }
+
+  payouts = gifts.map(line => line.payout) + (shares + heirs_at_law).map(line => line.payout)
+  Distribution {
+    estate_value: amount_of(value),
+    debts,
+    debts_paid: amount_of(value - after_debts),
+    gifts,
+    gifts_paid: amount_of(after_debts - after_gifts),
+    remainder: Remainder {
+      amount: amount_of(after_gifts),
+      shares,
+      undisposed: amount_of(undisposed),
+      heirs_at_law,
+    },
+    beneficiaries: by_person(payouts.flat_map(paid => paid.portions)),
+  }
+}
+
+fn amount_of(cents: Int) -> Amount { Money.units(cents) }
+
+fn pay_debts(edit left: Int, estate: Estate, rules: Rules) -> List<DebtLine> {
+  owed = estate.debts.map(debt => (debt.class, debt.amount.units))
+  var lines = List<DebtLine>()
+  for at, cents in pay_in_order(edit left, owed, rules.debt_order) {
+    debt = estate.debts[at]
+    lines.push(DebtLine { debt, paid: amount_of(cents), unpaid: amount_of(owed[at].1 - cents) })
+  }
+
+  lines
+}
+
+fn pay_gifts(edit left: Int, estate: Estate, rules: Rules) -> List<GiftLine> {
+  var lines = estate.gifts.map(gift => unpaid_line(gift, estate, rules))
+  due = lines.map(line => (line.gift.class, line.due.units))
+  for at, cents in pay_in_order(edit left, due, rules.gift_order) {
+    edit line = lines[at]
+    line.reduction = amount_of(line.due.units - cents)
+    if line.reduction > 0 { line.is_in_kind = false }
+    if line.outcome is :stands(route) | :cash_for_item(route) {
+      line.payout = payout_for(route.taker, cents, estate.people, rules)
+    }
+  }
+
+  lines
+}
+
+fn unpaid_line(gift: Gift, estate: Estate, rules: Rules) -> GiftLine {
+  lapsed = GiftLine {
+    gift,
+    outcome: :lapsed,
+    due: 0,
+    reduction: 0,
+    is_in_kind: false,
+    payout: nothing(),
+  }
+
+  found = route_for(gift.destination, estate.people, rules)
+  match gift.subject {
+    :cash(due) => {
+      route = found else return lapsed
+      GiftLine { ..lapsed, outcome: :stands(route), due }
+    }
+    :item(name) => {
+      asset = estate.assets.first_where(asset => asset.name == name) else panic("it's listed")
+      if asset.is_gone and rules.gone_items == :gift_fails {
+        return GiftLine { ..lapsed, outcome: :item_gone }
+      }
+
+      route = found else return lapsed
+      outcome: Outcome = if asset.is_gone { :cash_for_item(route) } else { :stands(route) }
+      GiftLine { ..lapsed, outcome, due: asset.value, is_in_kind: not asset.is_gone }
+    }
+  }
 }
 
 fn pay_in_order(edit left: Int, due: [(Text, Int)], order: [Text]) -> List<Int> {
@@ -67,66 +125,115 @@ fn split(cents: Int, weights: [Int]) -> List<Int> {
   parts
 }
 
-// Returns what the shares leave.
-fn give_shares(
-  edit received: Map<Text, Int>,
-  cents: Int,
+fn pay_shares(
+  edit left: Int,
   shares: [Share],
   keeps_failed: Bool,
   people: [Person],
   rules: Rules,
-) -> Int {
-  counted =
-    shares.filter(share => keeps_failed or taker_for(share.destination, people, rules) is not none)
-  if counted.is_empty() { return cents }
+) -> List<ShareLine> {
+  var lines = shares.map(share => {
+    ShareLine { share, route: route_for(share.destination, people, rules), payout: nothing() }
+  })
 
-  var left = 0
-  for at, part in split(cents, counted.map(share => Int(share.weight))) {
-    match taker_for(counted[at].destination, people, rules) {
-      some(taker) => give(edit received, taker, part, people, rules)
-      none => left += part
-    }
+  var counted = List<Int>()
+  for at, line in lines {
+    if keeps_failed or line.route is not none { counted.push(at) }
   }
 
-  left
+  if counted.is_empty() { return lines }
+  for nth, part in split(left, counted.map(at => Int(shares[at].weight))) {
+    edit line = lines[counted[nth]]
+    route = line.route else continue
+    line.payout = payout_for(route.taker, part, people, rules)
+    left -= part
+  }
+
+  lines
 }
 
-fn taker_for(destination: Destination, people: [Person], rules: Rules) -> Taker? {
-  var choices = [destination.to] + destination.substitutes
-  for choice in copy choices {
-    :person(name) = choice else continue
+fn route_for(destination: Destination, people: [Person], rules: Rules) -> Route? {
+  var routes: List<Route> = [Route { taker: destination.to, basis: :first_choice }]
+  for taker in destination.substitutes { routes.push(Route { taker, basis: :substitute }) }
+  for named in copy routes {
+    :person(name) = named.taker else continue
     is_covered = match rules.anti_lapse {
       :nobody => false
       :everyone => true
       :descendants_of(ancestors) => ancestors.any(ancestor => descends(name, ancestor, people))
     }
 
-    if is_covered and not destination.must_survive { choices.push(:descendants_of(name)) }
+    if is_covered and not destination.must_survive {
+      routes.push(Route { taker: :descendants_of(name), basis: :anti_lapse })
+    }
   }
 
-  choices.first_where(choice => match choice {
+  routes.first_where(route => match route.taker {
     :person(name) => survived(name, people)
     :descendants_of(name) => has_heirs(name, people)
   })
 }
 
-fn give(edit received: Map<Text, Int>, taker: Taker, cents: Int, people: [Person], rules: Rules) {
-  match taker {
-    :person(name) => received.get_or_insert(name, 0) += cents
-    :descendants_of(name) => {
-      var heads = next_generation([name], people)
-      while rules.branching == :at_nearest_survivors
-          and not heads.any(head => survived(head, people)) {
-        heads = next_generation(heads, people)
-      }
+fn nothing() -> Payout { Payout { amount: 0, descents: [], portions: [] } }
 
-      for at, part in split(cents, heads.map(_ => 1)) {
-        head = heads[at]
-        next: Taker = if survived(head, people) { :person(head) } else { :descendants_of(head) }
-        give(edit received, next, part, people, rules)
-      }
+fn payout_for(taker: Taker, cents: Int, people: [Person], rules: Rules) -> Payout {
+  amount = amount_of(cents)
+  match taker {
+    :person(name) => Payout { amount, descents: [], portions: [Portion { name, amount }] }
+    :descendants_of(name) => {
+      descents = descents_from([Portion { name, amount }], people, rules)
+      branches = descents.flat_map(descent => descent.branches)
+      portions = by_person(branches.filter(branch => survived(branch.name, people)))
+      Payout { amount, descents, portions }
     }
   }
+}
+
+// Divides each of `shares`, and then the parts of those who died first.
+fn descents_from(shares: [Portion], people: [Person], rules: Rules) -> List<Descent> {
+  if shares.is_empty() { return [] }
+  descents = shares.map(share => {
+    branches = branches_of(share, people, rules)
+    Descent { ancestor: share.name, amount: share.amount, branches }
+  })
+
+  parts = descents.flat_map(descent => descent.branches)
+  undivided = by_person(parts.filter(part => not survived(part.name, people)))
+  descents + descents_from(undivided, people, rules)
+}
+
+// A second way to work out a family's portions. It follows each line of descent on its own, so it
+// may round differently where two lines meet.
+pub fn line_by_line(share: Portion, people: [Person], rules: Rules) -> List<Portion> {
+  var portions = List<Portion>()
+  for branch in branches_of(share, people, rules) {
+    if survived(branch.name, people) {
+      portions.push(branch)
+    } else {
+      portions.append(line_by_line(branch, people, rules))
+    }
+  }
+
+  by_person(portions)
+}
+
+fn branches_of(share: Portion, people: [Person], rules: Rules) -> List<Portion> {
+  var heads = next_generation([share.name], people)
+  while rules.branching == :at_nearest_survivors and not heads.any(head => survived(head, people)) {
+    heads = next_generation(heads, people)
+  }
+
+  parts = split(share.amount.units, heads.map(_ => 1))
+  List.filled_by(heads.size, at => Portion { name: heads[at], amount: amount_of(parts[at]) })
+}
+
+fn by_person(portions: [Portion]) -> List<Portion> {
+  var names = List<Text>()
+  for portion in portions { names.push_unique(portion.name) }
+  names.map(name => {
+    cents = portions.sum(portion => if portion.name == name { portion.amount.units } else { 0 })
+    Portion { name, amount: amount_of(cents) }
+  })
 }
 
 fn next_generation(parents: [Text], people: [Person]) -> List<Text> {
