@@ -4,6 +4,7 @@ import ./src/assets { Asset }
 import ./src/debts { Debt, DebtLine }
 import ./src/family { Family, Person }
 import ./src/gifts { Gift, GiftLine }
+import ./src/kinship
 import ./src/money { Amount }
 import ./src/payout { Payout, Portion }
 import ./src/problem { Problem }
@@ -78,7 +79,7 @@ export fn distribute(estate: Estate, rules: Rules) -> Distribution fails Problem
   // **Nothing goes to someone who died first.**
   claim if succeeds {
     every beneficiary in result.beneficiaries {
-      family.is_survivor(estate.people, beneficiary.name)
+      kinship.is_survivor(estate.people, beneficiary.name)
     }
   }
 
@@ -91,7 +92,7 @@ export fn distribute(estate: Estate, rules: Rules) -> Distribution fails Problem
 
   claim if succeeds {
     every line in result.gifts {
-      if line.gift.destination.to is :person(name) and family.is_survivor(estate.people, name) {
+      if line.gift.destination.to is :person(name) and kinship.is_survivor(estate.people, name) {
         line.is_kept_for(name)
       }
     }

@@ -1,6 +1,11 @@
 // The family tree: who survived, and whose line goes on.
 
+part proofs/family
+
 import graph
+import ./kinship {
+  Depth, descends, heads_a_branch, is_below, is_child, is_listed, is_survivor, line_goes_on,
+}
 import ./names
 import ./problem { Problem }
 
@@ -24,46 +29,130 @@ pub type Branching =
 
 // A family tree that has no loops and no unknown names.
 pub type Family {
+  // The list that it was read from.
+  pub readonly people: ProofOnly<List<Person>>,
   pub readonly survivors: Set<Text>,
   // Each person's children, leaving out those whose line has died out.
   children: Map<Text, List<Text>>,
 }
-
-pub fn Family.new(people: [Person]) -> Family fails Problem {
-  claim if succeeds {
-    every name in result.survivors { is_survivor(people, name) }
-  }
-
-  claim if succeeds {
-    every person in people {
-      if person.survived { result.survivors.has(person.name) }
+  // It holds just what that list says.
+  claim every name: Text { @survivors.has(name) == is_survivor(@people, name) }
+  claim every name: Text { @children.has(name) == is_listed(@people, name) }
+  claim every parent, listed in @children {
+    listed.all_distinct(name => name) and every name: Text {
+      listed.has(name) == (is_child(@people, name, parent) and line_goes_on(@people, name))
     }
   }
+
+pub fn Family.new(people: [Person]) -> Family fails Problem {
+  claim if succeeds { identical(result.people, people) }
 
   parents = parents_by_name(people)
   check_for_loops(people)
 
   var survivors = Set<Text>()
-  for person in people {
+  for at, person in people {
+    invariant every name: Text { survivors.has(name) == is_survivor(people[..at], name) }
+
     if person.survived { survivors.add(person.name) }
   }
 
-  living_lines = graph.reachable(survivors.keys(), name => parents[name])
-  var children = Map.of(people, person => (person.name, List<Text>()))
-  for person in people {
-    if not living_lines.has(person.name) { continue }
-    for parent in Set.of(person.parents) { children[parent].push(person.name) }
-  }
-
-  Family { survivors, children }
+  children = children_among(living_lines(survivors, parents, proof_only(people)), people)
+  Family { people: proof_only(people), survivors, children }
 }
 
-// Whether `people` has someone of this name, and says that they survived.
-pub spec fn is_survivor(people: [Person], name: Text) -> Bool {
-  any person in people { person.name == name and person.survived }
+// Returns the survivors and all their ancestors.
+fn living_lines(
+  survivors: Set<Text>,
+  parents: Map<Text, List<Text>>,
+  people: ProofOnly<List<Person>>,
+) -> Set<Text> {
+  proved require every name: Text { survivors.has(name) == is_survivor(people, name) }
+  proved require are_parents_in(people, parents)
+  claim every name: Text { result.has(name) == line_goes_on(people, name) }
+
+  found = graph.reachable(survivors.keys(), name => parents[name])
+  spec keys = found.keys()
+  prove every name in keys { parents.has(name) }
+  prove every at, name in keys {
+    survivors.keys().has(name) or any earlier in 0..at { parents[keys[earlier]].has(name) }
+  }
+
+  prove every name in found { line_goes_on(people, name) } by {
+    found_lines_go_on(people, keys, found.size)
+  }
+
+  prove every name in found {
+    every parent in parents[name] { found.has(parent) }
+  }
+
+  prove has_parents_of_all(people, found)
+  prove every name: Text {
+    if line_goes_on(people, name) { found.has(name) }
+  } by {
+    living_line_is_found(people, found, name)
+  }
+
+  found
+}
+
+// Returns each person's children, leaving out any who aren't in `kept`.
+fn children_among(kept: Set<Text>, people: [Person]) -> Map<Text, List<Text>> {
+  proved require people.all_distinct(person => person.name)
+  claim every name: Text { result.has(name) == is_listed(people, name) }
+  claim every parent, listed in result {
+    listed.all_distinct(name => name) and every name: Text {
+      listed.has(name) == (is_child(people, name, parent) and kept.has(name))
+    }
+  }
+
+  var children = Map.of(people, person => (person.name, List<Text>()))
+  for at, person in people {
+    invariant every name: Text { children.has(name) == is_listed(people, name) }
+    invariant every parent, listed in children {
+      listed.all_distinct(name => name) and every name: Text {
+        listed.has(name) == (is_child(people[..at], name, parent) and kept.has(name))
+      }
+    }
+
+    if kept.has(person.name) { add_child(edit children, person) }
+  }
+
+  children
+}
+
+// Lists `child` under each of their parents, once.
+fn add_child(edit children: Map<Text, List<Text>>, child: Person) {
+  claim every name: Text { children.has(name) == (old children).has(name) }
+  claim every parent, listed in children {
+    listed
+      == if child.parents.has(parent) {
+        (old children)[parent] + [child.name]
+      } else {
+        (old children)[parent]
+      }
+  }
+
+  parents = Set.of(child.parents).keys()
+  for at, parent in parents {
+    invariant every name: Text { children.has(name) == (old children).has(name) }
+    invariant every name, listed in children {
+      listed
+        == if parents[..at].has(name) {
+          (old children)[name] + [child.name]
+        } else {
+          (old children)[name]
+        }
+    }
+
+    children[parent].push(child.name)
+  }
 }
 
 fn parents_by_name(people: [Person]) -> Map<Text, List<Text>> fails Problem {
+  claim if succeeds { people.all_distinct(person => person.name) }
+  claim if succeeds { are_parents_in(people, result) }
+
   if names.first_repeat(people.map(person => person.name)) is some(name) {
     fail :person_listed_twice(name)
   }
@@ -89,20 +178,53 @@ pub fn Family.check_listed(self, name: Text) fails Problem {
   if not @children.has(name) { fail :unknown_person(name) }
 }
 
-pub fn Family.has_living_descendant(self, name: Text) -> Bool { not @children_of(name).is_empty() }
+pub fn Family.has_living_descendant(self, name: Text) -> Bool {
+  claim result == kinship.has_living_descendant(@people, name)
+
+  children = @children_of(name)
+  proof {
+    if kinship.has_living_descendant(@people, name) { kinship.line_has_a_child(@people, name) }
+    if not children.is_empty() { kinship.child_carries_line(@people, children[0], name) }
+  }
+
+  not children.is_empty()
+}
 
 // Returns the descendants of `ancestor` who each head a branch. A head either survived, or has a
 // descendant who did.
 pub fn Family.branch_heads(self, ancestor: Text, branching: Branching) -> List<Text> {
+  claim result.all_distinct(name => name)
+  claim every name: Text {
+    result.has(name) == heads_a_branch(@people, name, ancestor, branching)
+  }
+
   var heads = @children_of(ancestor)
   if branching is :at_children { return heads }
 
+  spec var generations = 1
   while not heads.is_empty() and not heads.any(head => @survivors.has(head)) {
-    // A child of two people in this generation still heads just one branch.
-    heads = Set.of(heads.flat_map(head => @children_of(head))).keys()
+    invariant generations >= 1 and heads.all_distinct(name => name)
+    invariant is_generation(@people, heads, ancestor, generations)
+    invariant every nearer in 1..generations {
+      not kinship.has_survivor_at(@people, ancestor, nearer)
+    }
+
+    spec parents = heads
+    heads = @children_of_any(heads)
+    proof next_generation(@people, parents, heads, ancestor, generations)
+    spec generations += 1
   }
 
+  proof nearest_generation_heads(@people, heads, ancestor, Depth { generations })
   heads
+}
+
+// A child of two of `parents` is listed once.
+fn Family.children_of_any(self, parents: [Text]) -> List<Text> {
+  claim result.all_distinct(name => name)
+  claim are_children_of(@people, result, parents)
+
+  Set.of(parents.flat_map(parent => @children_of(parent))).keys()
 }
 
 // Returns the descendants of any of `ancestors`, leaving out those whose line has died out.
