@@ -5,6 +5,7 @@ import ./src/debts { Debt, DebtLine }
 import ./src/family { Family, Person }
 import ./src/gifts { Gift, GiftLine }
 import ./src/kinship
+import ./src/law { Law }
 import ./src/money { Amount }
 import ./src/payout { Payout, Portion }
 import ./src/problem { Problem }
@@ -38,6 +39,8 @@ pub data Distribution {
 
 // Pays the debts of an estate, then its gifts, and divides what's left.
 export fn distribute(estate: Estate, rules: Rules) -> Distribution fails Problem {
+  spec law = Law { people: estate.people, anti_lapse: rules.anti_lapse, branching: rules.branching }
+
   // **Every cent is accounted for.**
   claim if succeeds {
     result.estate_value
@@ -94,6 +97,20 @@ export fn distribute(estate: Estate, rules: Rules) -> Distribution fails Problem
     every line in result.gifts {
       if line.gift.destination.to is :person(name) and kinship.is_survivor(estate.people, name) {
         line.is_kept_for(name)
+      }
+    }
+  }
+
+  // Each gift stands or fails as the will and the rules say.
+  claim if succeeds {
+    every line in result.gifts { line.is_decided_by(estate.assets, rules.gone_items, law) }
+  }
+
+  // A gift never lapses while anyone that the will names for it can take.
+  claim if succeeds {
+    every line in result.gifts {
+      if any taker in line.gift.destination.choices() { law.can_take(taker) } {
+        line.outcome is not :lapsed
       }
     }
   }

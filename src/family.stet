@@ -4,7 +4,8 @@ part proofs/family
 
 import graph
 import ./kinship {
-  Depth, descends, heads_a_branch, is_below, is_child, is_listed, is_survivor, line_goes_on,
+  Depth, descends_from_any, heads_a_branch, is_below, is_child, is_listed, is_survivor,
+  line_goes_on,
 }
 import ./names
 import ./problem { Problem }
@@ -229,11 +230,46 @@ fn Family.children_of_any(self, parents: [Text]) -> List<Text> {
 
 // Returns the descendants of any of `ancestors`, leaving out those whose line has died out.
 pub fn Family.descendants(self, ancestors: [Text]) -> Set<Text> {
-  children = ancestors.flat_map(name => @children_of(name))
-  graph.reachable(children, name => @children_of(name))
+  claim every name: Text {
+    result.has(name)
+      == (line_goes_on(@people, name) and descends_from_any(@people, name, ancestors))
+  }
+
+  children = @children_of_any(ancestors)
+  found = graph.reachable(children, name => @children_of(name))
+  spec keys = found.keys()
+  prove every name in keys { @children.has(name) }
+  prove every at, name in keys {
+    children.has(name) or any earlier in 0..at { @children[keys[earlier]].has(name) }
+  }
+
+  prove every name in found {
+    line_goes_on(@people, name) and descends_from_any(@people, name, ancestors)
+  } by {
+    found_people_descend(@people, keys, ancestors, found.size)
+  }
+
+  prove every name in found {
+    every child in @children[name] { found.has(child) }
+  }
+
+  prove has_children_of_all(@people, found, ancestors)
+  prove every name: Text {
+    if line_goes_on(@people, name) and descends_from_any(@people, name, ancestors) {
+      found.has(name)
+    }
+  } by {
+    descendant_is_found(@people, found, ancestors, name)
+  }
+
+  found
 }
 
-pub fn Family.everyone(self) -> Set<Text> { Set.of(@children.keys()) }
+pub fn Family.everyone(self) -> Set<Text> {
+  claim every name: Text { result.has(name) == is_listed(@people, name) }
+
+  Set.of(@children.keys())
+}
 
 fn Family.children_of(self, name: Text) -> List<Text> {
   @children.get(name) else panic("names are checked as they come in")

@@ -1,6 +1,7 @@
 // Works out which gifts stand, and reduces them if the estate can't cover them all.
 
 import ./assets { Asset }
+import ./law { Law }
 import ./money { Amount }
 import ./names
 import ./payout { Payout }
@@ -76,6 +77,10 @@ pub fn pay(
     }
   }
 
+  claim if succeeds {
+    every line in result { line.is_decided_by(assets, rules.gone_items, succession.law) }
+  }
+
   priority.check_order(rules.gift_order)
   check_items_given_once(gifts)
   assets_by_name = Map.of(assets, asset => (asset.name, asset))
@@ -83,6 +88,10 @@ pub fn pay(
   prove every name, asset in assets_by_name { asset.name == name and assets.has(asset) }
   prove every at, gift in gifts {
     is_valued_by(assets, gift.subject, entitlements[at].outcome, entitlements[at].due)
+  }
+
+  prove every at, gift in gifts {
+    is_outcome_of(entitlements[at].outcome, gift, assets, rules.gone_items, succession.law)
   }
 
   // This refuses amounts whose sum would overflow in `priority.pay`.
@@ -140,6 +149,38 @@ spec fn is_worth(value: Amount, is_gone: Bool, outcome: Outcome, due: Amount) ->
   }
 }
 
+// Whether the gift has the outcome that the will and the rules give it, and is handed over in kind
+// just when it's an item that stands and isn't reduced.
+pub spec fn GiftLine.is_decided_by(self, assets: [Asset], gone_items: GoneItems, law: Law) -> Bool {
+  is_outcome_of(@outcome, @gift, assets, gone_items, law)
+    and @is_in_kind == (@gift.subject is :item(_) and @outcome is :stands(_) and @reduction == 0)
+}
+
+spec fn is_outcome_of(
+  outcome: Outcome,
+  gift: Gift,
+  assets: [Asset],
+  gone_items: GoneItems,
+  law: Law,
+) -> Bool {
+  route = law.route(gift.destination)
+  match gift.subject {
+    :cash(_) => outcome == outcome_for(false, gone_items, route)
+    :item(name) => any asset in assets {
+      asset.name == name and outcome == outcome_for(asset.is_gone, gone_items, route)
+    }
+  }
+}
+
+spec fn outcome_for(is_gone: Bool, gone_items: GoneItems, route: Route?) -> Outcome {
+  match (is_gone, gone_items, route) {
+    (true, :gift_fails, _) => :item_gone
+    (_, _, none) => :lapsed
+    (true, :cash_instead, some(found)) => :cash_for_item(found)
+    (false, _, some(found)) => :stands(found)
+  }
+}
+
 // Whether the gift didn't lapse, and nobody but `name` gets any of it.
 pub spec fn GiftLine.is_kept_for(self, name: Text) -> Bool {
   @outcome is not :lapsed and @payout.is_all_for(name)
@@ -163,6 +204,11 @@ fn assess(
       :item(name) => assets.get(name) is some(asset)
         and is_worth(asset.value, asset.is_gone, result.outcome, result.due)
     }
+  }
+
+  claim if succeeds {
+    is_gone = gift.subject is :item(name) and assets[name].is_gone
+    result.outcome == outcome_for(is_gone, gone_items, succession.law.route(gift.destination))
   }
 
   claim if succeeds and result.outcome is :item_gone | :lapsed { result.due == 0 }

@@ -37,6 +37,10 @@ pub spec fn descends(people: [Person], name: Text, ancestor: Text) -> Bool {
   }
 }
 
+pub spec fn descends_from_any(people: [Person], name: Text, ancestors: [Text]) -> Bool {
+  any ancestor in ancestors { descends(people, name, ancestor) }
+}
+
 pub spec fn has_living_descendant(people: [Person], ancestor: Text) -> Bool {
   any name: Text {
     is_survivor(people, name) and descends(people, name, ancestor)

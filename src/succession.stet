@@ -1,6 +1,8 @@
 // Decides who takes a gift or a share, and redirects it if the first choice can't.
 
 import ./family { Branching, Family }
+import ./kinship
+import ./law { Law }
 import ./money { Amount }
 import ./payout { Payout }
 import ./problem { Problem }
@@ -11,6 +13,12 @@ pub type Taker =
   // Their living descendants, by branch. It makes no difference whether the ancestor survived.
   | descendants_of(Text)
 
+pub spec fn Taker.name(self) -> Text {
+  match self {
+    :person(name) | :descendants_of(name) => name
+  }
+}
+
 // Who a clause of the will is for.
 pub data Destination {
   to: Taker,
@@ -19,6 +27,8 @@ pub data Destination {
   // The will says "only if they survive me", which rules out anti-lapse.
   must_survive: Bool = false,
 }
+
+pub spec fn Destination.choices(self) -> [Taker] { [@to] + @substitutes }
 
 // Whose gifts the law passes to their descendants if they die first.
 pub type AntiLapse =
@@ -35,10 +45,18 @@ pub data Route { taker: Taker, basis: Basis }
 
 // A family, and the rules for passing things down it.
 pub type Succession {
+  // What it was made from.
+  pub readonly law: ProofOnly<Law>,
   pub readonly family: Family,
   covered_by_anti_lapse: Set<Text>,
   branching: Branching,
 }
+  claim identical(@law.people, @family.people) and @law.branching == @branching
+  claim every name: Text {
+    if kinship.is_listed(@law.people, name) and kinship.has_living_descendant(@law.people, name) {
+      @covered_by_anti_lapse.has(name) == @law.covers(name)
+    }
+  }
 
 pub fn Succession.new(
   take family: Family,
@@ -46,6 +64,9 @@ pub fn Succession.new(
   branching: Branching,
 ) -> Succession fails Problem {
   claim if succeeds { identical(result.family, old family) }
+  claim if succeeds {
+    identical(result.law, Law { people: (old family).people, anti_lapse, branching })
+  }
 
   covered_by_anti_lapse = match anti_lapse {
     :nobody => Set<Text>()
@@ -56,15 +77,17 @@ pub fn Succession.new(
     }
   }
 
-  Succession { family, covered_by_anti_lapse, branching }
+  spec law = Law { people: family.people, anti_lapse, branching }
+  Succession { law: proof_only(law), family, covered_by_anti_lapse, branching }
 }
 
 // Returns none if nobody can take. The will's own choices all come before anti-lapse.
 pub fn Succession.route(self, destination: Destination) -> Route? fails Problem {
-  claim if succeeds and result is some(route) { @can_take(route.taker) }
+  claim if succeeds { result == @law.route(destination) }
+  claim if succeeds and result is some(route) { @law.can_take(route.taker) }
 
   // A first choice who can take is never passed over.
-  claim if succeeds and @can_take(destination.to) {
+  claim if succeeds and @law.can_take(destination.to) {
     result == Route { taker: destination.to, basis: :first_choice }
   }
 
@@ -89,6 +112,8 @@ pub fn Succession.route(self, destination: Destination) -> Route? fails Problem 
 }
 
 pub fn Succession.can_take(self, taker: Taker) -> Bool {
+  claim result == @law.can_take(taker)
+
   match taker {
     :person(name) => @family.survivors.has(name)
     :descendants_of(name) => @family.has_living_descendant(name)

@@ -167,3 +167,87 @@ proof fn none_below(people: [Person], name: Text, ancestor: Text, empty: Int, ge
     }
   }
 }
+
+// A search down from `ancestors` finds only their descendants.
+proof fn found_people_descend(people: [Person], found: [Text], ancestors: [Text], count: Int) {
+  require 0 <= count <= found.size
+  require every at, name in found {
+    any ancestor in ancestors { is_child(people, name, ancestor) }
+      or any earlier in 0..at { is_child(people, name, found[earlier]) }
+  }
+
+  decreases count
+  claim every at in 0..count { descends_from_any(people, found[at], ancestors) }
+
+  if count > 0 {
+    found_people_descend(people, found, ancestors, count - 1)
+    name = found[count - 1]
+    prove every ancestor in ancestors {
+      every parent: Text {
+        if is_child(people, name, parent)
+            and (parent == ancestor or kinship.descends(people, parent, ancestor)) {
+          kinship.descends(people, name, ancestor)
+        }
+      }
+    } by {
+      kinship.child_of_descendant(people, name, parent, ancestor)
+    }
+  }
+}
+
+// Whether `found` has each child of its members, and of `ancestors`, whose line goes on.
+spec fn has_children_of_all(people: [Person], found: Set<Text>, ancestors: [Text]) -> Bool {
+  every name: Text {
+    every parent: Text {
+      if is_child(people, name, parent)
+          and line_goes_on(people, name)
+          and (found.has(parent) or ancestors.has(parent)) {
+        found.has(name)
+      }
+    }
+  }
+}
+
+// A search down from `ancestors` finds every descendant whose line goes on.
+proof fn descendant_is_found(people: [Person], found: Set<Text>, ancestors: [Text], name: Text) {
+  require has_children_of_all(people, found, ancestors)
+  require line_goes_on(people, name), descends_from_any(people, name, ancestors)
+  claim found.has(name)
+
+  prove every ancestor in ancestors {
+    every depth: Depth {
+      if depth.generations >= 1 and is_below(people, name, ancestor, depth.generations) {
+        found.has(name)
+      }
+    }
+  } by {
+    line_is_found(people, found, ancestors, name, ancestor, depth.generations)
+  }
+}
+
+proof fn line_is_found(
+  people: [Person],
+  found: Set<Text>,
+  ancestors: [Text],
+  name: Text,
+  ancestor: Text,
+  generations: Int,
+) {
+  require has_children_of_all(people, found, ancestors), ancestors.has(ancestor)
+  require line_goes_on(people, name),
+    generations >= 1,
+    is_below(people, name, ancestor, generations)
+  decreases generations
+  claim found.has(name)
+
+  if generations > 1 {
+    prove every parent: Text {
+      if is_child(people, name, parent) and is_below(people, parent, ancestor, generations - 1) {
+        found.has(parent)
+      }
+    } by {
+      kinship.child_carries_line(people, name, parent)
+      line_is_found(people, found, ancestors, parent, ancestor, generations - 1)
+    }
+  }
+}

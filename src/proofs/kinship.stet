@@ -120,3 +120,11 @@ proof fn climb_to_a_child(people: [Person], name: Text, ancestor: Text, generati
     }
   }
 }
+
+pub proof fn child_of_descendant(people: [Person], name: Text, parent: Text, ancestor: Text) {
+  require is_child(people, name, parent), parent == ancestor or descends(people, parent, ancestor)
+  claim descends(people, name, ancestor)
+
+  child_descends(people, name, parent)
+  if parent != ancestor { descent_is_transitive(people, name, parent, ancestor) }
+}
