@@ -115,6 +115,20 @@ export fn distribute(estate: Estate, rules: Rules) -> Distribution fails Problem
     }
   }
 
+  // Each share of the remainder has the taker and the fraction that the will and the rules give it.
+  claim if succeeds {
+    result.remainder.is_divided_by(estate.remainder, rules.failed_shares, rules.heirs_at_law, law)
+  }
+
+  // A share whose first choice can take never gets less than the will's fraction.
+  claim if succeeds {
+    every line in result.remainder.shares {
+      if law.can_take(line.share.destination.to) {
+        line.is_paid_at_least(result.remainder.amount, estate.remainder)
+      }
+    }
+  }
+
   estate_value = assets.estate_value(estate.assets)
   succession = Succession.new(Family.new(estate.people), rules.anti_lapse, rules.branching)
 

@@ -1,5 +1,6 @@
 // Divides what's left after the debts and the gifts.
 
+import ./law { Law }
 import ./money { Amount, Money }
 import ./payout { Payout }
 import ./problem { Problem }
@@ -48,7 +49,18 @@ pub fn divide(
     }
   }
 
+  claim if succeeds {
+    result.is_divided_by(shares, failed_shares, heirs_at_law, succession.law)
+  }
+
+  claim if succeeds {
+    every line in result.shares {
+      if line.route is not none { line.is_paid_at_least(amount, shares) }
+    }
+  }
+
   (share_lines, undisposed) = share_out(amount, shares, failed_shares, succession)
+  proof no_share_shrinks(share_lines, amount, shares, failed_shares, succession.law)
   (heir_lines, unclaimed) = share_out(undisposed, heirs_at_law, :to_other_shares, succession)
   if unclaimed > 0 { fail :no_heir(unclaimed) }
 
@@ -56,6 +68,78 @@ pub fn divide(
 }
 
 pub spec fn total_paid(lines: [ShareLine]) -> Money { lines.sum(line => line.payout.amount) }
+
+// Whether the will's shares divide the remainder, and the heirs at law divide what those leave.
+pub spec fn Remainder.is_divided_by(
+  self,
+  shares: [Share],
+  failed_shares: FailedShares,
+  heirs_at_law: [Share],
+  law: Law,
+) -> Bool {
+  are_shared_out(@shares, @amount, shares, failed_shares, law)
+    and total_paid(@shares) + @undisposed == @amount
+    and (@undisposed == 0 or not dispose_of_all(shares, failed_shares, law))
+    and are_shared_out(@heirs_at_law, @undisposed, heirs_at_law, :to_other_shares, law)
+    and total_paid(@heirs_at_law) == @undisposed
+}
+
+// Whether there's a line for each share, with the route that the will and the rules give it, and
+// each one that somebody can take is paid its fraction of `amount`.
+spec fn are_shared_out(
+  lines: [ShareLine],
+  amount: Amount,
+  shares: [Share],
+  failed_shares: FailedShares,
+  law: Law,
+) -> Bool {
+  all_weights = shares.sum(share => counted_weight(share, failed_shares, law))
+  lines.size == shares.size
+    and every at, line in lines {
+      line.share == shares[at] and line.route == law.route(line.share.destination)
+    }
+    and every line in lines {
+      if line.route is none {
+        line.payout.amount == 0
+      } else {
+        money.is_in_proportion(line.payout.amount, amount, line.share.weight, all_weights)
+      }
+    }
+}
+
+spec fn counted_weight(share: Share, failed_shares: FailedShares, law: Law) -> Int {
+  if share.has_taker(law) or failed_shares is :to_heirs_at_law { share.weight } else { 0 }
+}
+
+// Whether `shares` leave nothing over, whatever the amount.
+pub spec fn dispose_of_all(shares: [Share], failed_shares: FailedShares, law: Law) -> Bool {
+  any share in shares { share.has_taker(law) }
+    and (failed_shares is :to_other_shares or every share in shares { share.has_taker(law) })
+}
+
+pub spec fn Share.has_taker(self, law: Law) -> Bool { law.route(@destination) is not none }
+
+// Whether it gets its weight's fraction of `amount`, to within a cent, or more.
+pub spec fn ShareLine.is_paid_at_least(self, amount: Amount, shares: [Share]) -> Bool {
+  (@payout.amount.units + 1) * shares.sum(share => share.weight) > amount.units * @share.weight
+}
+
+// The failure of one share never costs another anything.
+proof fn no_share_shrinks(
+  lines: [ShareLine],
+  amount: Amount,
+  shares: [Share],
+  failed_shares: FailedShares,
+  law: Law,
+) {
+  require are_shared_out(lines, amount, shares, failed_shares, law)
+  claim every line in lines {
+    if line.route is not none { line.is_paid_at_least(amount, shares) }
+  }
+
+  prove shares.sum(share => counted_weight(share, failed_shares, law))
+    <= shares.sum(share => share.weight)
+}
 
 // Returns a line for each share, and how much of `amount` none of them takes.
 fn share_out(
@@ -71,6 +155,12 @@ fn share_out(
     }
   }
 
+  claim if succeeds {
+    are_shared_out(result.0, amount, shares, failed_shares, succession.law)
+  }
+
+  claim if succeeds and dispose_of_all(shares, failed_shares, succession.law) { result.1 == 0 }
+
   routes = shares.map(share => succession.route(share.destination))
   weights = List.filled_by(shares.size, at => {
     if routes[at] is none and failed_shares is :to_other_shares {
@@ -80,6 +170,11 @@ fn share_out(
     }
   })
 
+  prove every at, share in shares {
+    weights[at] == counted_weight(share, failed_shares, succession.law)
+  }
+
+  prove weights.sum() == shares.sum(share => counted_weight(share, failed_shares, succession.law))
   parts: List<Amount> = if weights.any(weight => weight > 0) {
     money.split(amount, weights)
   } else {
@@ -87,6 +182,14 @@ fn share_out(
   }
 
   lines = List.filled_by(shares.size, at => line_for(shares[at], routes[at], parts[at], succession))
+  prove if dispose_of_all(shares, failed_shares, succession.law) {
+    every at, line in lines { line.payout.amount == parts[at] }
+  }
+
+  prove if dispose_of_all(shares, failed_shares, succession.law) {
+    total_paid(lines) == parts.sum()
+  }
+
   (lines, amount - lines.sum(line => line.payout.amount))
 }
 
