@@ -1,6 +1,9 @@
 // Hands an amount to one person, or divides it among someone's descendants by branch.
 
-import ./family { Branching, Family }
+part proofs/payout
+
+import ./family { Branching, Family, Person }
+import ./kinship { descends, heads_a_branch, is_survivor }
 import ./money { Amount, Money }
 
 // An amount, and whose it is.
@@ -37,6 +40,61 @@ pub spec fn Payout.is_all_for(self, name: Text) -> Bool {
   every portion in @portions { portion.name == name }
 }
 
+// Whether the descents work the amount down `ancestor`'s family, and the portions are where they
+// end.
+pub spec fn Payout.is_worked_down_from(
+  self,
+  ancestor: Text,
+  people: [Person],
+  branching: Branching,
+) -> Bool {
+  whole = Portion { name: ancestor, amount: @amount }
+  @descents.first() is some(first)
+    and first.share() == whole
+    and every descent in @descents {
+      descent.is_even() and descent.has_right_heads(people, branching)
+    }
+    and is_regrouping(shares_of(@descents), [whole] + branches_of_the_dead(@descents, people))
+    and is_pool_of(@portions, branches_of_survivors(@descents, people))
+}
+
+// Whether every portion is for a descendant of `ancestor` who survived.
+pub spec fn Payout.stays_in_family(self, ancestor: Text, people: [Person]) -> Bool {
+  every portion in @portions {
+    is_survivor(people, portion.name) and descends(people, portion.name, ancestor)
+  }
+}
+
+// Whether there's one branch for each head below the ancestor, and no other.
+spec fn Descent.has_right_heads(self, people: [Person], branching: Branching) -> Bool {
+  heads = @branches.map(branch => branch.name)
+  heads.all_distinct(name => name) and every name: Text {
+    heads.has(name) == heads_a_branch(people, name, @ancestor, branching)
+  }
+}
+
+spec fn Descent.share(self) -> Portion { Portion { name: @ancestor, amount: @amount } }
+
+spec fn shares_of(descents: [Descent]) -> [Portion] { descents.map(descent => descent.share()) }
+
+spec fn branches_of_survivors(descents: [Descent], people: [Person]) -> [Portion] {
+  descents.flat_map(descent => descent.branches).filter(branch => is_survivor(people, branch.name))
+}
+
+spec fn branches_of_the_dead(descents: [Descent], people: [Person]) -> [Portion] {
+  descents
+    .flat_map(descent => descent.branches)
+    .filter(branch => not is_survivor(people, branch.name))
+}
+
+// Whether `groups` gives the same people the same totals as `parts`, in no more pieces.
+spec fn is_regrouping(groups: [Portion], parts: [Portion]) -> Bool {
+  every name: Text {
+    total_for(name, groups) == total_for(name, parts)
+      and min(1, count_for(name, parts)) <= count_for(name, groups) <= count_for(name, parts)
+  }
+}
+
 pub fn nothing() -> Payout { Payout { amount: 0, descents: [], portions: [] } }
 
 pub fn to_person(name: Text, amount: Amount) -> Payout {
@@ -51,36 +109,69 @@ pub fn to_descendants(
 ) -> Payout {
   require family.has_living_descendant(ancestor)
   claim result.amount == amount and result.adds_up() and result.is_only_for(family.survivors)
+  claim result.is_worked_down_from(ancestor, family.people, branching)
+  claim result.stays_in_family(ancestor, family.people)
 
-  var undivided: List<Portion> = [Portion { name: ancestor, amount }]
-  var received = List<Portion>(), descents = List<Descent>()
+  spec whole = Portion { name: ancestor, amount }
+  var undivided: List<Portion> = [Portion { name: ancestor, amount }], descents = List<Descent>()
   while not undivided.is_empty() {
-    invariant total(received) + total(undivided) == amount
-    invariant every portion in received { family.survivors.has(portion.name) }
-    invariant every descent in descents { descent.is_even() }
-
-    var branches = List<Portion>()
-    for at, share in undivided {
-      invariant total(branches) == total(undivided[..at])
-
-      descent = divide_equally(share, family.branch_heads(share.name, branching))
-      branches.extend(descent.branches)
-      descents.push(descent)
+    invariant total(branches_of_survivors(descents, family.people)) + total(undivided) == amount
+    invariant (shares_of(descents) + undivided).first() == whole
+    invariant is_regrouping(
+      shares_of(descents) + undivided,
+      [whole] + branches_of_the_dead(descents, family.people),
+    )
+    invariant every descent in descents {
+      descent.is_even() and descent.has_right_heads(family.people, branching)
     }
 
-    received.append(branches.filter(branch => family.survivors.has(branch.name)))
+    invariant are_within(undivided, ancestor, family.people)
+    invariant are_below(descents, ancestor, family.people)
+
+    round = divide_each(undivided, family, branching)
 
     // Someone may inherit through both parents. If each line were followed on its own, the work
     // could double with every generation.
-    undivided = pooled(branches.filter(branch => not family.survivors.has(branch.name)))
+    next = pooled(branches_where(false, round, family))
+    proof {
+      round_stays_below(round, undivided, next, ancestor, family.people, branching)
+      round_keeps_totals(descents, round, next, whole, family.people)
+    }
+
+    undivided = next
+    descents.append(round)
   }
 
-  Payout { amount, descents, portions: pooled(received) }
+  Payout { amount, descents, portions: pooled(branches_where(true, descents, family)) }
+}
+
+// Returns the branches whose heads survived, or those whose heads didn't.
+fn branches_where(survived: Bool, descents: [Descent], family: Family) -> List<Portion> {
+  claim result
+    == if survived {
+      branches_of_survivors(descents, family.people)
+    } else {
+      branches_of_the_dead(descents, family.people)
+    }
+
+  descents
+    .flat_map(descent => descent.branches)
+    .filter(branch => family.survivors.has(branch.name) == survived)
+}
+
+fn divide_each(shares: [Portion], family: Family, branching: Branching) -> List<Descent> {
+  claim shares_of(result) == shares
+  claim every descent in result {
+    descent.is_even() and descent.has_right_heads(family.people, branching)
+  }
+
+  shares.map(share => divide_equally(share, family.branch_heads(share.name, branching)))
 }
 
 fn divide_equally(share: Portion, heads: [Text]) -> Descent {
   require not heads.is_empty()
-  claim result.amount == share.amount and result.is_even()
+  claim result.share() == share and result.is_even()
+  claim result.branches.map(branch => branch.name) == heads
 
   parts = money.split(share.amount, List.filled(heads.size, 1))
   branches = List.filled_by(heads.size, at => Portion { name: heads[at], amount: parts[at] })
@@ -150,4 +241,8 @@ pub spec fn total(portions: [Portion]) -> Money { portions.sum(portion => portio
 
 spec fn total_for(name: Text, portions: [Portion]) -> Money {
   portions.sum(portion => if portion.name == name { portion.amount } else { 0 })
+}
+
+spec fn count_for(name: Text, portions: [Portion]) -> Int {
+  portions.count(portion => portion.name == name)
 }

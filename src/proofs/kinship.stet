@@ -128,3 +128,19 @@ pub proof fn child_of_descendant(people: [Person], name: Text, parent: Text, anc
   child_descends(people, name, parent)
   if parent != ancestor { descent_is_transitive(people, name, parent, ancestor) }
 }
+
+// The head of a branch below `middle` descends from `middle`, and from any ancestor of theirs.
+pub proof fn head_descends(
+  people: [Person],
+  name: Text,
+  middle: Text,
+  ancestor: Text,
+  branching: Branching,
+) {
+  require heads_a_branch(people, name, middle, branching)
+  require middle == ancestor or descends(people, middle, ancestor)
+  claim descends(people, name, ancestor)
+
+  if branching is :at_children { child_descends(people, name, middle) }
+  if middle != ancestor { descent_is_transitive(people, name, middle, ancestor) }
+}
