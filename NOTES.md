@@ -20,6 +20,8 @@
 5. **Nothing goes to someone who died first,** and nobody is given a negative amount.
 6. **Equals lose equally.** Debts or gifts of one class are cut in proportion, to the cent, and
    none is paid more than its amount.
+7. **Nothing goes to a stranger.** A gift or a share is paid only to someone that its clause names,
+   or to their descendants, and doesn't fail while one of its choices can take.
 
 ## Other rules
 - Names match exactly, including case and spaces. Every name and class is checked, even one in a

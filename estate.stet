@@ -9,7 +9,7 @@ import ./src/law { Law }
 import ./src/money { Amount }
 import ./src/payout { Payout, Portion }
 import ./src/problem { Problem }
-import ./src/remainder { Remainder, Share }
+import ./src/remainder { Remainder, Share, ShareLine }
 import ./src/rules { Rules }
 import ./src/succession { Succession }
 
@@ -129,6 +129,20 @@ export fn distribute(estate: Estate, rules: Rules) -> Distribution fails Problem
     }
   }
 
+  // Each payout goes where its route says, and a family's is worked down branch by branch.
+  claim if succeeds {
+    every line in result.gifts { law.is_paid_along(line.outcome.route(), line.payout) }
+      and every line in result.share_lines() { law.is_paid_along(line.route, line.payout) }
+  }
+
+  // **Nothing goes to a stranger.**
+  claim if succeeds {
+    every line in result.gifts { law.has_no_stranger(line.gift.destination, line.payout) }
+      and every line in result.share_lines() {
+        law.has_no_stranger(line.share.destination, line.payout)
+      }
+  }
+
   estate_value = assets.estate_value(estate.assets)
   succession = Succession.new(Family.new(estate.people), rules.anti_lapse, rules.branching)
 
@@ -147,6 +161,15 @@ export fn distribute(estate: Estate, rules: Rules) -> Distribution fails Problem
     + divided.heirs_at_law.map(line => line.payout)
   beneficiaries = payout.totals(payouts)
   prove every beneficiary in beneficiaries { succession.family.survivors.has(beneficiary.name) }
+  prove every line in gift_lines { law.has_no_stranger(line.gift.destination, line.payout) } by {
+    law.routes_lead_to_no_stranger(line.gift.destination, line.outcome.route(), line.payout)
+  }
+
+  prove every line in divided.shares + divided.heirs_at_law {
+    law.has_no_stranger(line.share.destination, line.payout)
+  } by {
+    law.routes_lead_to_no_stranger(line.share.destination, line.route, line.payout)
+  }
 
   Distribution {
     estate_value,
@@ -163,4 +186,8 @@ spec fn Distribution.payouts(self) -> [Payout] {
   @gifts.map(line => line.payout)
     + @remainder.shares.map(line => line.payout)
     + @remainder.heirs_at_law.map(line => line.payout)
+}
+
+spec fn Distribution.share_lines(self) -> [ShareLine] {
+  @remainder.shares + @remainder.heirs_at_law
 }

@@ -26,6 +26,13 @@ pub type Outcome =
   // It fails, since nobody can take it.
   | lapsed
 
+pub spec fn Outcome.route(self) -> Route? {
+  match self {
+    :stands(route) | :cash_for_item(route) => route
+    :item_gone | :lapsed => none
+  }
+}
+
 // The working for one gift. An item counts at its value.
 pub data GiftLine {
   gift: Gift,
@@ -79,6 +86,12 @@ pub fn pay(
 
   claim if succeeds {
     every line in result { line.is_decided_by(assets, rules.gone_items, succession.law) }
+  }
+
+  claim if succeeds {
+    every line in result {
+      succession.law.is_paid_along(line.outcome.route(), line.payout)
+    }
   }
 
   priority.check_order(rules.gift_order)

@@ -124,6 +124,7 @@ pub fn Succession.hand_over(self, amount: Amount, taker: Taker) -> Payout {
   require @can_take(taker)
   claim result.amount == amount and result.adds_up() and result.is_only_for(@family.survivors)
   claim if taker is :person(name) { result.is_all_for(name) }
+  claim @law.is_paid_to(taker, result)
 
   match taker {
     :person(name) => payout.to_person(name, amount)
