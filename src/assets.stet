@@ -17,9 +17,26 @@ pub fn estate_value(assets: [Asset]) -> Amount fails Problem {
     result == assets.filter(asset => not asset.is_gone).sum(asset => asset.value)
   }
 
+  claim if fails problem { have_mistake(assets, problem) }
+  claim if succeeds {
+    every problem: Problem { not have_mistake(assets, problem) }
+  }
+
+  claim if succeeds { assets.all_distinct(asset => asset.name) }
+
   if names.first_repeat(assets.map(asset => asset.name)) is some(name) {
     fail :asset_listed_twice(name)
   }
 
   money.total(assets.map(asset => if asset.is_gone { 0 } else { asset.value }))
+}
+
+// Whether `problem` is true of the assets.
+pub spec fn have_mistake(assets: [Asset], problem: Problem) -> Bool {
+  match problem {
+    :asset_listed_twice(name) => names.is_repeated(name, assets.map(asset => asset.name))
+    :too_large =>
+      money.is_too_large(assets.filter(asset => not asset.is_gone).sum(asset => asset.value))
+    else => false
+  }
 }

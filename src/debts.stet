@@ -1,6 +1,7 @@
 // Pays the estate's creditors.
 
 import ./money { Amount }
+import ./names
 import ./priority { Demand }
 import ./problem { Problem }
 
@@ -20,6 +21,11 @@ pub fn pay(fund: Amount, debts: [Debt], order: [Text]) -> List<DebtLine> fails P
 
   claim if succeeds and result.sum(line => line.paid) < fund {
     result.all(line => line.unpaid == 0)
+  }
+
+  claim if fails problem { have_mistake(debts, order, problem) }
+  claim if succeeds {
+    every problem: Problem { not have_mistake(debts, order, problem) }
   }
 
   priority.check_order(order)
@@ -55,4 +61,14 @@ pub spec fn are_settled(lines: [DebtLine], debts: [Debt], order: [Text]) -> Bool
         }
       }
     }
+}
+
+// Whether `problem` is true of the debts or of their order.
+pub spec fn have_mistake(debts: [Debt], order: [Text], problem: Problem) -> Bool {
+  match problem {
+    :class_listed_twice(class) => names.is_repeated(class, order)
+    :unknown_class(class) => not order.has(class) and any debt in debts { debt.class == class }
+    :too_large => money.is_too_large(debts.sum(debt => debt.amount))
+    else => false
+  }
 }

@@ -4,7 +4,7 @@ part proofs/family
 
 import graph
 import ./kinship {
-  Depth, descends_from_any, heads_a_branch, is_below, is_child, is_listed, is_survivor,
+  Depth, descends, descends_from_any, heads_a_branch, is_below, is_child, is_listed, is_survivor,
   line_goes_on,
 }
 import ./names
@@ -47,9 +47,15 @@ pub type Family {
 
 pub fn Family.new(people: [Person]) -> Family fails Problem {
   claim if succeeds { identical(result.people, people) }
+  claim if fails problem { have_mistake(people, problem) }
+  claim if succeeds {
+    every problem: Problem {
+      problem is :own_ancestor(_) or not have_mistake(people, problem)
+    }
+  }
 
   parents = parents_by_name(people)
-  check_for_loops(people)
+  check_for_loops(people, parents)
 
   var survivors = Set<Text>()
   for at, person in people {
@@ -60,6 +66,17 @@ pub fn Family.new(people: [Person]) -> Family fails Problem {
 
   children = children_among(living_lines(survivors, parents, proof_only(people)), people)
   Family { people: proof_only(people), survivors, children }
+}
+
+// Whether `problem` is true of the family tree.
+pub spec fn have_mistake(people: [Person], problem: Problem) -> Bool {
+  match problem {
+    :person_listed_twice(name) => names.is_repeated(name, people.map(person => person.name))
+    :unknown_person(name) => not is_listed(people, name)
+      and any person in people { person.parents.has(name) }
+    :own_ancestor(name) => descends(people, name, name)
+    else => false
+  }
 }
 
 // Returns the survivors and all their ancestors.
@@ -153,6 +170,7 @@ fn add_child(edit children: Map<Text, List<Text>>, child: Person) {
 fn parents_by_name(people: [Person]) -> Map<Text, List<Text>> fails Problem {
   claim if succeeds { people.all_distinct(person => person.name) }
   claim if succeeds { are_parents_in(people, result) }
+  claim if fails problem { have_mistake(people, problem) }
 
   if names.first_repeat(people.map(person => person.name)) is some(name) {
     fail :person_listed_twice(name)
@@ -168,14 +186,52 @@ fn parents_by_name(people: [Person]) -> Map<Text, List<Text>> fails Problem {
   parents
 }
 
-fn check_for_loops(people: [Person]) fails Problem {
+fn check_for_loops(people: [Person], parents: Map<Text, List<Text>>) fails Problem {
+  proved require are_parents_in(people, parents)
+  claim if fails problem { have_mistake(people, problem) }
+
   links = people.flat_map(person => person.parents.map(parent => (person.name, parent)))
   if graph.dependency_order(people.map(person => person.name), links) is :cycle(members) {
-    fail :own_ancestor(members.first() else panic("a loop has someone on it"))
+    // `graph` claims nothing of its loop, so that's confirmed before a case is refused for it.
+    if not is_a_loop(members, parents, proof_only(people)) {
+      panic("each has the next as a parent")
+    }
+
+    fail :own_ancestor(members[0])
   }
 }
 
+// Whether each of `members` is a child of the next, and the last is a child of the first.
+fn is_a_loop(
+  members: [Text],
+  parents: Map<Text, List<Text>>,
+  people: ProofOnly<List<Person>>,
+) -> Bool {
+  proved require are_parents_in(people, parents)
+  claim if result {
+    not members.is_empty() and descends(people, members[0], members[0])
+  }
+
+  for at, child in members {
+    invariant at == 0 or descends(people, members[0], members.get(at) else members[0])
+
+    parent = members.get(at + 1) else members[0]
+    if not parents[child].has(parent) { return false }
+    proof {
+      kinship.child_descends(people, child, parent)
+      if at > 0 {
+        kinship.descent_is_transitive(people, members[0], child, parent)
+      }
+    }
+  }
+
+  not members.is_empty()
+}
+
 pub fn Family.check_listed(self, name: Text) fails Problem {
+  claim fails == not is_listed(@people, name)
+  claim if fails problem { problem == :unknown_person(name) }
+
   if not @children.has(name) { fail :unknown_person(name) }
 }
 

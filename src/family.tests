@@ -33,3 +33,40 @@ test "a tree with a repeated name, an unknown parent or a loop is refused" {
   expect Family.new([alive("B", ["A"]), dead("A", ["A"])]) fails :own_ancestor("A")
   expect Family.new([dead("A", ["B"]), dead("B", ["A"])]) fails :own_ancestor("A" | "B")
 }
+
+// That a loop is always found isn't proved, so this tries every way to link three people.
+test "a tree of three is refused just when it has a loop" {
+  links = each(0..512)
+  survived = each(true, false)
+  expect_refusal_of_loops(List.filled_by(3, child => {
+    parents = [0, 1, 2].filter(parent => ((links >> (3 * child + parent)) & 1) == 1)
+    Person { name: "{child}", survived, parents: parents.map(parent => "{parent}") }
+  }))
+}
+
+type Member = Int where 0 <= it < 8
+
+test "a larger tree is refused just when it has a loop" (links: List<(Member, Member)>) {
+  var people = List.filled_by(8, at => dead("{at}"))
+  for (child, parent) in links { people[child].parents.push("{parent}") }
+  expect_refusal_of_loops(people)
+}
+
+test "a long loop is found, though nobody on it has a living descendant" {
+  people = List.filled_by(1000, at => dead("{at}", ["{(at + 1) % 1000}"]))
+  expect Family.new([alive("Ann")] + people) fails :own_ancestor(_)
+}
+
+fn expect_refusal_of_loops(people: [Person]) {
+  // Whoever has no parent left is taken away, again and again. Only a loop leaves anyone behind.
+  var left = copy people
+  for _ in people {
+    left = left.filter(child => left.any(parent => child.parents.has(parent.name)))
+  }
+
+  if left.is_empty() {
+    expect Family.new(people) succeeds
+  } else {
+    expect Family.new(people) fails :own_ancestor(_)
+  }
+}

@@ -9,11 +9,14 @@ pub type Amount = Money where it >= 0
 pub fn total(amounts: [Amount]) -> Amount fails Problem {
   claim fails == (amounts.sum().units > Int.max_value())
   claim if succeeds { result == amounts.sum() }
+  claim if fails problem { problem is :too_large }
 
   var sum: Amount = 0
   for amount in amounts { sum = sum.checked_add(amount) else fail :too_large }
   sum
 }
+
+pub spec fn is_too_large(sum: Money) -> Bool { sum.units > Int.max_value() }
 
 // Splits `whole` in proportion to `weights`. Each part is rounded down, and the odd cents go to the
 // parts that lost the most by that, or to the earlier of two that lost the same.

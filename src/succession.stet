@@ -1,6 +1,6 @@
 // Decides who takes a gift or a share, and redirects it if the first choice can't.
 
-import ./family { Branching, Family }
+import ./family { Branching, Family, Person }
 import ./kinship
 import ./law { Law }
 import ./money { Amount }
@@ -30,12 +30,27 @@ pub data Destination {
 
 pub spec fn Destination.choices(self) -> [Taker] { [@to] + @substitutes }
 
+// Whether `problem` is true of one of the choices.
+pub spec fn Destination.has_mistake(self, people: [Person], problem: Problem) -> Bool {
+  problem is :unknown_person(name)
+    and not kinship.is_listed(people, name)
+    and any taker in @choices() { taker.name() == name }
+}
+
 // Whose gifts the law passes to their descendants if they die first.
 pub type AntiLapse =
   | nobody
   | everyone
   // The descendants of these people, but not these people themselves.
   | descendants_of(List<Text>)
+
+// Whether `problem` is true of the rule.
+pub spec fn AntiLapse.has_mistake(self, people: [Person], problem: Problem) -> Bool {
+  problem is :unknown_person(name)
+    and self is :descendants_of(ancestors)
+    and ancestors.has(name)
+    and not kinship.is_listed(people, name)
+}
 
 // Why a taker takes.
 pub type Basis = first_choice | substitute | anti_lapse
@@ -68,6 +83,11 @@ pub fn Succession.new(
     identical(result.law, Law { people: (old family).people, anti_lapse, branching })
   }
 
+  claim if fails problem { anti_lapse.has_mistake((old family).people, problem) }
+  claim if succeeds {
+    every problem: Problem { not anti_lapse.has_mistake((old family).people, problem) }
+  }
+
   covered_by_anti_lapse = match anti_lapse {
     :nobody => Set<Text>()
     :everyone => family.everyone()
@@ -89,6 +109,11 @@ pub fn Succession.route(self, destination: Destination) -> Route? fails Problem 
   // A first choice who can take is never passed over.
   claim if succeeds and @law.can_take(destination.to) {
     result == Route { taker: destination.to, basis: :first_choice }
+  }
+
+  claim if fails problem { destination.has_mistake(@law.people, problem) }
+  claim if succeeds {
+    every problem: Problem { not destination.has_mistake(@law.people, problem) }
   }
 
   // Every name is checked, including those of substitutes who aren't needed.
