@@ -22,10 +22,13 @@
    none is paid more than its amount.
 7. **Nothing goes to a stranger.** A gift or a share is paid only to someone that its clause names,
    or to their descendants, and doesn't fail while one of its choices can take.
+8. **A sound case is accepted.** A case is refused only for a mistake that it really has, or because
+   money is left that nobody can take.
 
 ## Other rules
 - Names match exactly, including case and spaces. Every name and class is checked, even one in a
   gift that fails or a substitute who isn't needed.
+- A case that has several mistakes is refused for one of them.
 - An item can be given only once. To leave one to two friends, list each half as an asset.
 - An item that's gone fails as gone, even if its beneficiary also died. Cash that replaces one stays
   in the gift's class.

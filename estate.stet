@@ -6,7 +6,7 @@ import ./src/family { Family, Person }
 import ./src/gifts { Gift, GiftLine }
 import ./src/kinship
 import ./src/law { Law }
-import ./src/money { Amount }
+import ./src/money { Amount, Money }
 import ./src/payout { Payout, Portion }
 import ./src/problem { Problem }
 import ./src/remainder { Remainder, Share, ShareLine }
@@ -143,6 +143,29 @@ export fn distribute(estate: Estate, rules: Rules) -> Distribution fails Problem
       }
   }
 
+  // **A sound case is accepted,** if nothing is left over or somebody can take it.
+  spec is_sound = every problem: Problem { not has_mistake(estate, rules, law, problem) }
+  spec left_over = value_left(estate, rules, law)
+
+  claim if is_sound and (left_over <= 0 or has_heir(estate, rules, law)) { succeeds }
+
+  // A refusal says something that's true of the case.
+  claim if fails problem {
+    match problem {
+      :no_heir(unclaimed) => remainder.can_go_unclaimed(
+        unclaimed, left_over, estate.remainder, rules.failed_shares, rules.heirs_at_law, law,
+      )
+      else => has_mistake(estate, rules, law, problem)
+    }
+  }
+
+  // A case with a mistake is refused. That's only tested of a loop in the family tree.
+  claim if succeeds {
+    every problem: Problem {
+      problem is :own_ancestor(_) or not has_mistake(estate, rules, law, problem)
+    }
+  }
+
   estate_value = assets.estate_value(estate.assets)
   succession = Succession.new(Family.new(estate.people), rules.anti_lapse, rules.branching)
 
@@ -190,4 +213,28 @@ spec fn Distribution.payouts(self) -> [Payout] {
 
 spec fn Distribution.share_lines(self) -> [ShareLine] {
   @remainder.shares + @remainder.heirs_at_law
+}
+
+// Whether `problem` is true of the case. Having no heir doesn't count as a mistake.
+spec fn has_mistake(estate: Estate, rules: Rules, law: Law, problem: Problem) -> Bool {
+  assets.have_mistake(estate.assets, problem)
+    or family.have_mistake(estate.people, problem)
+    or rules.anti_lapse.has_mistake(estate.people, problem)
+    or debts.have_mistake(estate.debts, rules.debt_order, problem)
+    or gifts.have_mistake(estate.gifts, estate.assets, rules, law, problem)
+    or remainder.have_mistake(estate.remainder, law, problem)
+    or remainder.have_mistake(rules.heirs_at_law, law, problem)
+}
+
+// The estate's value, less the debts and the gifts that don't fail. It may be negative.
+spec fn value_left(estate: Estate, rules: Rules, law: Law) -> Money {
+  estate.assets.filter(asset => not asset.is_gone).sum(asset => asset.value)
+    - estate.debts.sum(debt => debt.amount)
+    - gifts.total_due(estate.gifts, estate.assets, rules.gone_items, law)
+}
+
+// Whether the will disposes of the whole remainder, or an heir at law can take the rest.
+spec fn has_heir(estate: Estate, rules: Rules, law: Law) -> Bool {
+  remainder.dispose_of_all(estate.remainder, rules.failed_shares, law)
+    or any heir in rules.heirs_at_law { heir.has_taker(law) }
 }

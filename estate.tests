@@ -1,5 +1,4 @@
-import ./src/examples { morgans_people, receipts, to, usual_rules }
-import ./src/money { Money }
+import ./src/examples { dead, morgans_people, receipts, to, usual_rules }
 import ./src/succession { Destination }
 
 // Morgan leaves a laptop and a rack to a friend, cash to Ann, and the rest to the family.
@@ -48,6 +47,37 @@ test "an empty estate has an empty distribution" {
   estate = Estate { assets: [], debts: [], people: [], gifts: [], remainder: [] }
   result = distribute(estate, Rules { ..usual_rules(), anti_lapse: :nobody })
   expect result.estate_value == 0 and result.beneficiaries.is_empty()
+}
+
+fn refusal(estate: Estate, rules: Rules = usual_rules()) -> Text {
+  _ = distribute(estate, rules) catch problem { return problem.text() }
+  "accepted"
+}
+
+test "each refusal tells the adviser what to correct" {
+  sound = morgans_estate(300)
+  expect refusal(sound) == "accepted"
+  expect refusal(Estate { ..sound, assets: sound.assets + [sound.assets[0]] })
+    == `the asset "savings" is listed twice`
+  expect refusal(Estate { ..sound, assets: sound.assets[..2] }) == `the asset "rack" isn't listed`
+  expect refusal(Estate { ..sound, gifts: sound.gifts + [sound.gifts[0]] })
+    == `the item "laptop" is given twice`
+  expect refusal(Estate { ..sound, people: sound.people + [dead("Ann")] })
+    == `the person "Ann" is listed twice`
+  expect refusal(Estate { ..sound, people: sound.people[1..] })
+    == `the person "Morgan" isn't listed`
+  expect refusal(Estate { ..sound, people: sound.people + [dead("Zed", ["Zed"])] })
+    == `the family tree makes "Zed" their own ancestor`
+  expect refusal(sound, Rules { ..usual_rules(), gift_order: ["item", "cash", "item"] })
+    == `the class "item" is listed twice`
+  expect refusal(sound, Rules { ..usual_rules(), debt_order: [] })
+    == `the rules don't list the class "ordinary"`
+  expect refusal(Estate { ..sound, remainder: [] })
+    == "400.00 is left with nobody to take it, so name an heir at law who survived"
+
+  hoard = Asset { name: "hoard", value: Money.units(Int.max_value()) }
+  expect refusal(Estate { ..sound, assets: sound.assets + [hoard] })
+    == "the amounts are too large to add up"
 }
 
 test "the largest amounts and weights don't overflow" {

@@ -171,6 +171,11 @@ fn parents_by_name(people: [Person]) -> Map<Text, List<Text>> fails Problem {
   claim if succeeds { people.all_distinct(person => person.name) }
   claim if succeeds { are_parents_in(people, result) }
   claim if fails problem { have_mistake(people, problem) }
+  claim if succeeds {
+    every problem: Problem {
+      problem is :own_ancestor(_) or not have_mistake(people, problem)
+    }
+  }
 
   if names.first_repeat(people.map(person => person.name)) is some(name) {
     fail :person_listed_twice(name)

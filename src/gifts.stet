@@ -58,6 +58,7 @@ pub fn pay(
   rules: Rules,
   succession: Succession,
 ) -> List<GiftLine> fails Problem {
+  proved require assets.all_distinct(asset => asset.name)
   claim if succeeds { are_settled(result, gifts, rules.gift_order) }
   claim if succeeds {
     total_paid(result) == min(fund, result.sum(line => line.due))
@@ -94,18 +95,22 @@ pub fn pay(
     }
   }
 
-  priority.check_order(rules.gift_order)
-  check_items_given_once(gifts)
-  assets_by_name = Map.of(assets, asset => (asset.name, asset))
-  entitlements = gifts.map(gift => assess(gift, assets_by_name, rules.gone_items, succession))
-  prove every name, asset in assets_by_name { asset.name == name and assets.has(asset) }
-  prove every at, gift in gifts {
-    is_valued_by(assets, gift.subject, entitlements[at].outcome, entitlements[at].due)
+  claim if succeeds {
+    result.sum(line => line.due) == total_due(gifts, assets, rules.gone_items, succession.law)
   }
 
-  prove every at, gift in gifts {
-    is_outcome_of(entitlements[at].outcome, gift, assets, rules.gone_items, succession.law)
+  claim if fails problem { have_mistake(gifts, assets, rules, succession.law, problem) }
+  claim if succeeds {
+    every problem: Problem {
+      not have_mistake(gifts, assets, rules, succession.law, problem)
+    }
   }
+
+  priority.check_order(rules.gift_order)
+  check_items_given_once(gifts)
+  entitlements = assess_all(gifts, assets, rules.gone_items, succession)
+  prove entitlements.map(entitlement => entitlement.due).sum()
+    == total_due(gifts, assets, rules.gone_items, succession.law)
 
   // This refuses amounts whose sum would overflow in `priority.pay`.
   _ = money.total(entitlements.map(entitlement => entitlement.due))
@@ -199,10 +204,131 @@ pub spec fn GiftLine.is_kept_for(self, name: Text) -> Bool {
   @outcome is not :lapsed and @payout.is_all_for(name)
 }
 
+// Whether `problem` is true of the gifts or of their order.
+pub spec fn have_mistake(
+  gifts: [Gift],
+  assets: [Asset],
+  rules: Rules,
+  law: Law,
+  problem: Problem,
+) -> Bool {
+  match problem {
+    :class_listed_twice(class) => names.is_repeated(class, rules.gift_order)
+    :unknown_class(class) => not rules.gift_order.has(class)
+      and any gift in gifts { gift.class == class }
+    :item_given_twice(name) => is_given_twice(name, gifts)
+    :unknown_asset(_) | :unknown_person(_) => any gift in gifts {
+      gift.has_unknown_name(assets, law, problem)
+    }
+    :too_large => money.is_too_large(total_due(gifts, assets, rules.gone_items, law))
+    else => false
+  }
+}
+
+spec fn Gift.has_unknown_name(self, assets: [Asset], law: Law, problem: Problem) -> Bool {
+  match problem {
+    :unknown_asset(name) => @subject == :item(name) and every asset in assets { asset.name != name }
+    else => @destination.has_mistake(law.people, problem)
+  }
+}
+
+spec fn is_given_twice(name: Text, gifts: [Gift]) -> Bool {
+  gifts.count(gift => gift.subject == :item(name)) > 1
+}
+
+// The full value of the gifts that don't fail.
+pub spec fn total_due(
+  gifts: [Gift],
+  assets: [Asset],
+  gone_items: GoneItems,
+  law: Law,
+) -> money.Money {
+  gifts.sum(gift => due_for(gift, assets, gone_items, law))
+}
+
+spec fn due_for(gift: Gift, assets: [Asset], gone_items: GoneItems, law: Law) -> Amount {
+  if law.route(gift.destination) is none { return 0 }
+  match gift.subject {
+    :cash(amount) => amount
+    :item(name) => {
+      at = assets.find_where(asset => asset.name == name) else return 0
+      if assets[at].is_gone and gone_items is :gift_fails { 0 } else { assets[at].value }
+    }
+  }
+}
+
 fn check_items_given_once(gifts: [Gift]) fails Problem {
+  claim if fails problem {
+    problem is :item_given_twice(name) and is_given_twice(name, gifts)
+  }
+
+  claim if succeeds {
+    every name: Text { not is_given_twice(name, gifts) }
+  }
+
   items: List<Text> =
     gifts.filter_map(gift => if gift.subject is :item(name) { name } else { none })
+  prove every name: Text {
+    items.count(other => other == name) == gifts.count(gift => gift.subject == :item(name))
+  }
+
   if names.first_repeat(items) is some(name) { fail :item_given_twice(name) }
+}
+
+fn assess_all(
+  gifts: [Gift],
+  assets: [Asset],
+  gone_items: GoneItems,
+  succession: Succession,
+) -> List<Entitlement> fails Problem {
+  proved require assets.all_distinct(asset => asset.name)
+  claim if succeeds {
+    result.size == gifts.size and every at, entitlement in result {
+      entitlement.is_for(gifts[at], assets, gone_items, succession.law)
+    }
+  }
+
+  claim if fails problem {
+    any gift in gifts { gift.has_unknown_name(assets, succession.law, problem) }
+  }
+
+  claim if succeeds {
+    every gift in gifts {
+      every problem: Problem { not gift.has_unknown_name(assets, succession.law, problem) }
+    }
+  }
+
+  assets_by_name = Map.of(assets, asset => (asset.name, asset))
+  prove every name, asset in assets_by_name { asset.name == name and assets.has(asset) }
+
+  var entitlements = List<Entitlement>()
+  for at, gift in gifts {
+    invariant entitlements.size == at and every done, entitlement in entitlements {
+      entitlement.is_for(gifts[done], assets, gone_items, succession.law)
+    }
+
+    invariant every done in gifts[..at] {
+      every problem: Problem { not done.has_unknown_name(assets, succession.law, problem) }
+    }
+
+    entitlement = assess(gift, assets_by_name, gone_items, succession)
+    prove entitlement.is_for(gift, assets, gone_items, succession.law)
+    entitlements.push(entitlement)
+  }
+
+  entitlements
+}
+
+spec fn Entitlement.is_for(
+  self,
+  gift: Gift,
+  assets: [Asset],
+  gone_items: GoneItems,
+  law: Law,
+) -> Bool {
+  is_valued_by(assets, gift.subject, @outcome, @due)
+    and is_outcome_of(@outcome, gift, assets, gone_items, law)
+    and @due == due_for(gift, assets, gone_items, law)
 }
 
 fn assess(
@@ -232,6 +358,17 @@ fn assess(
       :stands(route) | :cash_for_item(route) => route.taker == gift.destination.to
       :item_gone => true
       :lapsed => false
+    }
+  }
+
+  claim if fails problem {
+    gift.destination.has_mistake(succession.law.people, problem)
+      or (problem is :unknown_asset(name) and gift.subject == :item(name) and not assets.has(name))
+  }
+
+  claim if succeeds {
+    every problem: Problem {
+      not gift.destination.has_mistake(succession.law.people, problem)
     }
   }
 

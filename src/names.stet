@@ -4,11 +4,15 @@
 pub fn first_repeat(names: [Text]) -> Text? {
   claim (result is none) == names.all_distinct(name => name)
   claim if result is some(name) { is_repeated(name, names) }
+  claim if result is none {
+    every name: Text { not is_repeated(name, names) }
+  }
 
   var seen = Set<Text>()
   for at, name in names {
     invariant every other: Text { seen.has(other) == names[..at].has(other) }
     invariant names[..at].all_distinct(done => done)
+    invariant every other: Text { not is_repeated(other, names[..at]) }
 
     if seen.has(name) { return name }
     seen.add(name)
@@ -18,5 +22,5 @@ pub fn first_repeat(names: [Text]) -> Text? {
 }
 
 pub spec fn is_repeated(name: Text, names: [Text]) -> Bool {
-  any at in 0..names.size { names[at] == name and names[..at].has(name) }
+  names.count(other => other == name) > 1
 }

@@ -59,6 +59,22 @@ pub fn divide(
     }
   }
 
+  claim if fails problem {
+    match problem {
+      :no_heir(unclaimed) =>
+        can_go_unclaimed(unclaimed, amount, shares, failed_shares, heirs_at_law, succession.law)
+      else => have_mistake(shares, succession.law, problem)
+        or have_mistake(heirs_at_law, succession.law, problem)
+    }
+  }
+
+  claim if succeeds {
+    every problem: Problem {
+      not have_mistake(shares, succession.law, problem)
+        and not have_mistake(heirs_at_law, succession.law, problem)
+    }
+  }
+
   (share_lines, undisposed) = share_out(amount, shares, failed_shares, succession)
   proof no_share_shrinks(share_lines, amount, shares, failed_shares, succession.law)
   (heir_lines, unclaimed) = share_out(undisposed, heirs_at_law, :to_other_shares, succession)
@@ -141,6 +157,27 @@ proof fn no_share_shrinks(
     <= shares.sum(share => share.weight)
 }
 
+// Whether `problem` is true of one of the shares.
+pub spec fn have_mistake(shares: [Share], law: Law, problem: Problem) -> Bool {
+  any share in shares { share.destination.has_mistake(law.people, problem) }
+}
+
+// Whether no heir at law can take, and `unclaimed` is a part of `amount` that the shares may leave.
+// That's all of it if none of them has a taker.
+pub spec fn can_go_unclaimed(
+  unclaimed: Money,
+  amount: Money,
+  shares: [Share],
+  failed_shares: FailedShares,
+  heirs_at_law: [Share],
+  law: Law,
+) -> Bool {
+  0 < unclaimed <= amount
+    and not dispose_of_all(shares, failed_shares, law)
+    and every heir in heirs_at_law { not heir.has_taker(law) }
+    and (unclaimed == amount or any share in shares { share.has_taker(law) })
+}
+
 // Returns a line for each share, and how much of `amount` none of them takes.
 fn share_out(
   amount: Amount,
@@ -160,6 +197,14 @@ fn share_out(
   }
 
   claim if succeeds and dispose_of_all(shares, failed_shares, succession.law) { result.1 == 0 }
+  claim if succeeds {
+    result.1 == amount or any share in shares { share.has_taker(succession.law) }
+  }
+
+  claim if fails problem { have_mistake(shares, succession.law, problem) }
+  claim if succeeds {
+    every problem: Problem { not have_mistake(shares, succession.law, problem) }
+  }
 
   routes = shares.map(share => succession.route(share.destination))
   weights = List.filled_by(shares.size, at => {
