@@ -166,13 +166,29 @@ export fn distribute(estate: Estate, rules: Rules) -> Distribution fails Problem
     }
   }
 
+  // Those claims are about calls that return, so this rules out a panic. The exceptions are inside
+  // the searches that `graph` makes of the family tree, and in the check of a loop that it finds.
+  claim never panics except [
+    family.check_for_loops,
+    family.living_lines,
+    family.is_a_loop,
+    family.Family.children_of,
+    graph.NamedGraph.of,
+    graph.Graph.checked,
+  ]
+
   estate_value = assets.estate_value(estate.assets)
   succession = Succession.new(Family.new(estate.people), rules.anti_lapse, rules.branching)
 
   debt_lines = debts.pay(estate_value, estate.debts, rules.debt_order)
+  prove every at in 0..=debt_lines.size { debt_lines[..at].sum(line => line.paid) <= estate_value }
   debts_paid = debt_lines.sum(line => line.paid)
 
   gift_lines = gifts.pay(estate_value - debts_paid, estate.gifts, estate.assets, rules, succession)
+  prove every at in 0..=gift_lines.size {
+    gift_lines[..at].sum(line => line.payout.amount) <= estate_value
+  }
+
   gifts_paid = gift_lines.sum(line => line.payout.amount)
 
   left = estate_value - debts_paid - gifts_paid

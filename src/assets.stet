@@ -13,6 +13,7 @@ pub data Asset {
 }
 
 pub fn estate_value(assets: [Asset]) -> Amount fails Problem {
+  claim never panics
   claim if succeeds {
     result == assets.filter(asset => not asset.is_gone).sum(asset => asset.value)
   }

@@ -14,6 +14,7 @@ pub data DebtLine { debt: Debt, paid: Amount, unpaid: Amount }
 
 // Returns a line for each debt. `order` lists the classes, with the first to be paid first.
 pub fn pay(fund: Amount, debts: [Debt], order: [Text]) -> List<DebtLine> fails Problem {
+  claim never panics
   claim if succeeds { are_settled(result, debts, order) }
   claim if succeeds {
     result.sum(line => line.paid) == min(fund, debts.sum(debt => debt.amount))

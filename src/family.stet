@@ -117,6 +117,11 @@ fn living_lines(
 // Returns each person's children, leaving out any who aren't in `kept`.
 fn children_among(kept: Set<Text>, people: [Person]) -> Map<Text, List<Text>> {
   proved require people.all_distinct(person => person.name)
+  proved require every person in people {
+    every parent in person.parents { is_listed(people, parent) }
+  }
+
+  claim never panics
   claim every name: Text { result.has(name) == is_listed(people, name) }
   claim every parent, listed in result {
     listed.all_distinct(name => name) and every name: Text {
@@ -141,6 +146,8 @@ fn children_among(kept: Set<Text>, people: [Person]) -> Map<Text, List<Text>> {
 
 // Lists `child` under each of their parents, once.
 fn add_child(edit children: Map<Text, List<Text>>, child: Person) {
+  proved require every parent in child.parents { children.has(parent) }
+  claim never panics
   claim every name: Text { children.has(name) == (old children).has(name) }
   claim every parent, listed in children {
     listed
@@ -168,6 +175,7 @@ fn add_child(edit children: Map<Text, List<Text>>, child: Person) {
 }
 
 fn parents_by_name(people: [Person]) -> Map<Text, List<Text>> fails Problem {
+  claim never panics
   claim if succeeds { people.all_distinct(person => person.name) }
   claim if succeeds { are_parents_in(people, result) }
   claim if fails problem { have_mistake(people, problem) }
@@ -252,9 +260,16 @@ pub fn Family.has_living_descendant(self, name: Text) -> Bool {
   not children.is_empty()
 }
 
+// Whether `name` is listed, and has descendants to divide a share among.
+pub spec fn Family.can_divide(self, name: Text) -> Bool {
+  is_listed(@people, name) and kinship.has_living_descendant(@people, name)
+}
+
 // Returns the descendants of `ancestor` who each head a branch. A head either survived, or has a
 // descendant who did.
 pub fn Family.branch_heads(self, ancestor: Text, branching: Branching) -> List<Text> {
+  proved require is_listed(@people, ancestor)
+  claim never panics
   claim result.all_distinct(name => name)
   claim every name: Text {
     result.has(name) == heads_a_branch(@people, name, ancestor, branching)
@@ -283,6 +298,8 @@ pub fn Family.branch_heads(self, ancestor: Text, branching: Branching) -> List<T
 
 // A child of two of `parents` is listed once.
 fn Family.children_of_any(self, parents: [Text]) -> List<Text> {
+  proved require every parent in parents { is_listed(@people, parent) }
+  claim never panics
   claim result.all_distinct(name => name)
   claim are_children_of(@people, result, parents)
 
@@ -291,6 +308,7 @@ fn Family.children_of_any(self, parents: [Text]) -> List<Text> {
 
 // Returns the descendants of any of `ancestors`, leaving out those whose line has died out.
 pub fn Family.descendants(self, ancestors: [Text]) -> Set<Text> {
+  proved require every ancestor in ancestors { is_listed(@people, ancestor) }
   claim every name: Text {
     result.has(name)
       == (line_goes_on(@people, name) and descends_from_any(@people, name, ancestors))

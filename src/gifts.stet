@@ -59,6 +59,7 @@ pub fn pay(
   succession: Succession,
 ) -> List<GiftLine> fails Problem {
   proved require assets.all_distinct(asset => asset.name)
+  claim never panics
   claim if succeeds { are_settled(result, gifts, rules.gift_order) }
   claim if succeeds {
     total_paid(result) == min(fund, result.sum(line => line.due))
@@ -283,6 +284,13 @@ fn assess_all(
 ) -> List<Entitlement> fails Problem {
   proved require assets.all_distinct(asset => asset.name)
   claim if succeeds {
+    every entitlement in result {
+      if entitlement.outcome.route() is some(route) { succession.can_hand_to(route.taker) }
+    }
+  }
+
+  claim never panics
+  claim if succeeds {
     result.size == gifts.size and every at, entitlement in result {
       entitlement.is_for(gifts[at], assets, gone_items, succession.law)
     }
@@ -305,6 +313,10 @@ fn assess_all(
   for at, gift in gifts {
     invariant entitlements.size == at and every done, entitlement in entitlements {
       entitlement.is_for(gifts[done], assets, gone_items, succession.law)
+    }
+
+    invariant every done in entitlements {
+      if done.outcome.route() is some(route) { succession.can_hand_to(route.taker) }
     }
 
     invariant every done in gifts[..at] {
@@ -392,6 +404,13 @@ fn line_for(
   paid: Amount,
   succession: Succession,
 ) -> GiftLine {
+  proved require if entitlement.outcome.route() is some(route) {
+    succession.can_hand_to(route.taker)
+  }
+
+  proved require paid <= entitlement.due
+  claim never panics
+
   Entitlement { outcome, due } = entitlement
   GiftLine {
     gift,

@@ -22,6 +22,7 @@ pub spec fn is_too_large(sum: Money) -> Bool { sum.units > Int.max_value() }
 // parts that lost the most by that, or to the earlier of two that lost the same.
 pub fn split(whole: Amount, weights: [Int]) -> List<Amount> {
   require weights.all(weight => weight >= 0), weights.any(weight => weight > 0)
+  claim never panics
   claim result.size == weights.size
   claim result.sum() == whole
   claim every at, part in result { is_in_proportion(part, whole, weights[at], weights.sum()) }

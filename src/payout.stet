@@ -108,6 +108,8 @@ pub fn to_descendants(
   branching: Branching,
 ) -> Payout {
   require family.has_living_descendant(ancestor)
+  proved require family.can_divide(ancestor)
+  claim never panics
   claim result.amount == amount and result.adds_up() and result.is_only_for(family.survivors)
   claim result.is_worked_down_from(ancestor, family.people, branching)
   claim result.stays_in_family(ancestor, family.people)
@@ -125,6 +127,7 @@ pub fn to_descendants(
       descent.is_even() and descent.has_right_heads(family.people, branching)
     }
 
+    invariant every share in undivided { family.can_divide(share.name) }
     invariant are_within(undivided, ancestor, family.people)
     invariant are_below(descents, ancestor, family.people)
 
@@ -132,9 +135,11 @@ pub fn to_descendants(
 
     // Someone may inherit through both parents. If each line were followed on its own, the work
     // could double with every generation.
+    proof branches_add_up(round)
     next = pooled(branches_where(false, round, family))
     proof {
       round_stays_below(round, undivided, next, ancestor, family.people, branching)
+      dead_heads_have_heirs(round, next, family.people, branching)
       round_keeps_totals(descents, round, next, whole, family.people)
     }
 
@@ -160,9 +165,17 @@ fn branches_where(survived: Bool, descents: [Descent], family: Family) -> List<P
 }
 
 fn divide_each(shares: [Portion], family: Family, branching: Branching) -> List<Descent> {
+  proved require every share in shares { family.can_divide(share.name) }
+  claim never panics
   claim shares_of(result) == shares
   claim every descent in result {
     descent.is_even() and descent.has_right_heads(family.people, branching)
+  }
+
+  prove every share in shares {
+    any name: Text { heads_a_branch(family.people, name, share.name, branching) }
+  } by {
+    kinship.line_has_a_head(family.people, share.name, branching)
   }
 
   shares.map(share => divide_equally(share, family.branch_heads(share.name, branching)))
@@ -170,6 +183,7 @@ fn divide_each(shares: [Portion], family: Family, branching: Branching) -> List<
 
 fn divide_equally(share: Portion, heads: [Text]) -> Descent {
   require not heads.is_empty()
+  claim never panics
   claim result.share() == share and result.is_even()
   claim result.branches.map(branch => branch.name) == heads
 
@@ -181,6 +195,8 @@ fn divide_equally(share: Portion, heads: [Text]) -> Descent {
 // Returns what each person receives from all of `payouts`.
 pub fn totals(payouts: [Payout]) -> List<Portion> {
   proved require every payout in payouts { payout.adds_up() }
+  proved require not money.is_too_large(payouts.sum(payout => payout.amount))
+  claim never panics
   claim total(result) == payouts.sum(payout => payout.amount)
   claim is_pool_of(result, payouts.flat_map(payout => payout.portions))
   claim every entry in result {
@@ -204,6 +220,8 @@ pub fn totals(payouts: [Payout]) -> List<Portion> {
 
 // Adds up the portions of each person, in the order that the names first appear.
 fn pooled(portions: [Portion]) -> List<Portion> {
+  proved require not money.is_too_large(total(portions))
+  claim never panics
   claim total(result) == total(portions)
   claim is_pool_of(result, portions)
 

@@ -25,6 +25,8 @@ pub spec fn outranks(class: Text, other: Text, order: [Text]) -> Bool {
 // rank shares what's left in proportion to its amounts, and later ranks get nothing. The amounts
 // have to have a sum that fits in a Money.
 pub fn pay(fund: Amount, demands: [Demand]) -> List<Amount> {
+  proved require not money.is_too_large(demands.sum(demand => demand.amount))
+  claim never panics
   claim result.size == demands.size
   claim result.sum() == min(fund, demands.sum(demand => demand.amount))
   claim every at, paid in result { paid <= demands[at].amount }
@@ -48,9 +50,15 @@ pub fn pay(fund: Amount, demands: [Demand]) -> List<Amount> {
   if demands.sum(demand => demand.amount) <= fund { return demands.map(demand => demand.amount) }
 
   var short_rank = 0
-  while due_before(demands, short_rank + 1) <= fund { short_rank += 1 }
+  while due_before(demands, short_rank + 1) <= fund {
+    invariant due_before(demands, short_rank) <= fund
+    invariant short_rank == 0 or any demand in demands { demand.rank >= short_rank }
+
+    short_rank += 1
+  }
 
   left = fund - due_before(demands, short_rank)
+  prove left >= 0
   weights = demands.map(demand => if demand.rank == short_rank { demand.amount.units } else { 0 })
   parts = money.split(left, weights)
   prove left.units < weights.sum()

@@ -185,6 +185,7 @@ fn share_out(
   failed_shares: FailedShares,
   succession: Succession,
 ) -> (List<ShareLine>, Amount) fails Problem {
+  claim never panics
   claim if succeeds { total_paid(result.0) + result.1 == amount }
   claim if succeeds {
     every line in result.0 {
@@ -235,10 +236,15 @@ fn share_out(
     total_paid(lines) == parts.sum()
   }
 
+  prove every at, line in lines { line.payout.amount <= parts[at] }
+  prove total_paid(lines) <= amount
   (lines, amount - lines.sum(line => line.payout.amount))
 }
 
 fn line_for(share: Share, route: Route?, part: Amount, succession: Succession) -> ShareLine {
+  proved require if route is some(found) { succession.can_hand_to(found.taker) }
+  claim never panics
+
   Route { taker, .. } = route else return ShareLine { share, route, payout: payout.nothing() }
   ShareLine { share, route, payout: succession.hand_over(part, taker) }
 }

@@ -103,6 +103,8 @@ pub fn Succession.new(
 
 // Returns none if nobody can take. The will's own choices all come before anti-lapse.
 pub fn Succession.route(self, destination: Destination) -> Route? fails Problem {
+  claim never panics
+  claim if succeeds and result is some(route) { @can_hand_to(route.taker) }
   claim if succeeds { result == @law.route(destination) }
   claim if succeeds and result is some(route) { @law.can_take(route.taker) }
 
@@ -145,8 +147,14 @@ pub fn Succession.can_take(self, taker: Taker) -> Bool {
   }
 }
 
+pub spec fn Succession.can_hand_to(self, taker: Taker) -> Bool {
+  kinship.is_listed(@law.people, taker.name()) and @law.can_take(taker)
+}
+
 pub fn Succession.hand_over(self, amount: Amount, taker: Taker) -> Payout {
   require @can_take(taker)
+  proved require @can_hand_to(taker)
+  claim never panics
   claim result.amount == amount and result.adds_up() and result.is_only_for(@family.survivors)
   claim if taker is :person(name) { result.is_all_for(name) }
   claim @law.is_paid_to(taker, result)

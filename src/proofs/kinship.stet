@@ -144,3 +144,41 @@ pub proof fn head_descends(
   if branching is :at_children { child_descends(people, name, middle) }
   if middle != ancestor { descent_is_transitive(people, name, middle, ancestor) }
 }
+
+// Whoever has a living descendant has a branch below them, wherever the branches start.
+pub proof fn line_has_a_head(people: [Person], ancestor: Text, branching: Branching) {
+  require has_living_descendant(people, ancestor)
+  claim any name: Text { heads_a_branch(people, name, ancestor, branching) }
+
+  if branching is :at_children {
+    line_has_a_child(people, ancestor)
+  } else {
+    prove every depth: Depth {
+      if depth.generations >= 1 and has_survivor_at(people, ancestor, depth.generations) {
+        any name: Text {
+          heads_a_branch(people, name, ancestor, :at_nearest_survivors)
+        }
+      }
+    } by {
+      nearest_has_a_head(people, ancestor, depth)
+    }
+  }
+}
+
+proof fn nearest_has_a_head(people: [Person], ancestor: Text, depth: Depth) {
+  require depth.generations >= 1, has_survivor_at(people, ancestor, depth.generations)
+  decreases depth.generations
+  claim any name: Text {
+    heads_a_branch(people, name, ancestor, :at_nearest_survivors)
+  }
+
+  prove every nearer in 1..depth.generations {
+    if has_survivor_at(people, ancestor, nearer) {
+      any name: Text {
+        heads_a_branch(people, name, ancestor, :at_nearest_survivors)
+      }
+    }
+  } by {
+    nearest_has_a_head(people, ancestor, Depth { generations: nearer })
+  }
+}

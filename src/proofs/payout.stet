@@ -97,3 +97,25 @@ proof fn one_entry_each(name: Text, pool: [Portion]) {
 
   if pool.size > 0 { one_entry_each(name, pool[..pool.size - 1]) }
 }
+
+proof fn dead_heads_have_heirs(
+  round: [Descent],
+  next: [Portion],
+  people: [Person],
+  branching: Branching,
+) {
+  require every descent in round { descent.has_right_heads(people, branching) }
+  require is_pool_of(next, branches_of_the_dead(round, people))
+  claim every share in next {
+    kinship.is_listed(people, share.name) and kinship.has_living_descendant(people, share.name)
+  }
+
+  prove every descent in round {
+    every nth, branch in descent.branches {
+      kinship.is_listed(people, branch.name) and kinship.line_goes_on(people, branch.name)
+    }
+  } by {
+    prove descent.branches.map(head => head.name)[nth] == branch.name
+    prove heads_a_branch(people, branch.name, descent.ancestor, branching)
+  }
+}
