@@ -58,9 +58,7 @@ pub fn Family.new(people: [Person]) -> Family fails Problem {
   check_for_loops(people, parents)
 
   var survivors = Set<Text>()
-  for at, person in people {
-    invariant every name: Text { survivors.has(name) == is_survivor(people[..at], name) }
-
+  for person in people {
     if person.survived { survivors.add(person.name) }
   }
 
@@ -92,16 +90,9 @@ fn living_lines(
   found = graph.reachable(survivors.keys(), name => parents[name])
   spec keys = found.keys()
   prove every name in keys { parents.has(name) }
-  prove every at, name in keys {
-    survivors.keys().has(name) or any earlier in 0..at { parents[keys[earlier]].has(name) }
-  }
 
   prove every name in found { line_goes_on(people, name) } by {
     found_lines_go_on(people, keys, found.size)
-  }
-
-  prove every name in found {
-    every parent in parents[name] { found.has(parent) }
   }
 
   prove has_parents_of_all(people, found)
@@ -318,9 +309,6 @@ pub fn Family.descendants(self, ancestors: [Text]) -> Set<Text> {
   found = graph.reachable(children, name => @children_of(name))
   spec keys = found.keys()
   prove every name in keys { @children.has(name) }
-  prove every at, name in keys {
-    children.has(name) or any earlier in 0..at { @children[keys[earlier]].has(name) }
-  }
 
   prove every name in found {
     line_goes_on(@people, name) and descends_from_any(@people, name, ancestors)

@@ -11,8 +11,6 @@ pub fn first_repeat(names: [Text]) -> Text? {
   var seen = Set<Text>()
   for at, name in names {
     invariant every other: Text { seen.has(other) == names[..at].has(other) }
-    invariant names[..at].all_distinct(done => done)
-    invariant every other: Text { not is_repeated(other, names[..at]) }
 
     if seen.has(name) { return name }
     seen.add(name)

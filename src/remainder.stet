@@ -152,9 +152,6 @@ proof fn no_share_shrinks(
   claim every line in lines {
     if line.route is not none { line.is_paid_at_least(amount, shares) }
   }
-
-  prove shares.sum(share => counted_weight(share, failed_shares, law))
-    <= shares.sum(share => share.weight)
 }
 
 // Whether `problem` is true of one of the shares.

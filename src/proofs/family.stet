@@ -145,8 +145,6 @@ proof fn nearest_generation_heads(people: [Person], heads: [Text], ancestor: Tex
     } by {
       none_below(people, name, ancestor, depth.generations, lower.generations)
     }
-  } else {
-    prove kinship.is_nearest_with_survivor(people, ancestor, depth.generations)
   }
 }
 

@@ -6,16 +6,6 @@ pub proof fn child_descends(people: [Person], name: Text, parent: Text) {
   require is_child(people, name, parent)
   claim is_below(people, name, parent, 1)
   claim descends(people, name, parent)
-
-  prove is_below(people, parent, parent, 0)
-
-  below_descends(people, name, parent, Depth { generations: 1 })
-}
-
-// Names the depth that `descends` says there is.
-pub proof fn below_descends(people: [Person], name: Text, ancestor: Text, depth: Depth) {
-  require depth.generations >= 1, is_below(people, name, ancestor, depth.generations)
-  claim descends(people, name, ancestor)
 }
 
 proof fn lines_join(
@@ -57,9 +47,6 @@ pub proof fn descent_is_transitive(people: [Person], name: Text, middle: Text, a
     }
   } by {
     lines_join(people, name, middle, ancestor, lower.generations, upper.generations)
-    below_descends(people, name, ancestor, Depth {
-      generations: lower.generations + upper.generations,
-    })
   }
 }
 

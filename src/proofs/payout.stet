@@ -116,6 +116,5 @@ proof fn dead_heads_have_heirs(
     }
   } by {
     prove descent.branches.map(head => head.name)[nth] == branch.name
-    prove heads_a_branch(people, branch.name, descent.ancestor, branching)
   }
 }
