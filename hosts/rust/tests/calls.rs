@@ -28,3 +28,15 @@ fn a_negative_amount_is_rejected_before_anything_runs() {
     };
     assert_eq!(error.kind, stet::ErrorKind::InvalidArgument);
 }
+
+#[test]
+fn a_weight_below_one_is_rejected_before_anything_runs() {
+    for weight in [0, -1] {
+        let mut estate = sample::estate();
+        estate.remainder[0].weight = weight;
+        let Err(stet::Error::Call(error)) = distribute(&estate, &sample::rules()) else {
+            panic!("the weight should have been rejected");
+        };
+        assert_eq!(error.kind, stet::ErrorKind::InvalidArgument);
+    }
+}
