@@ -21,7 +21,7 @@
 6. **Equals lose equally.** Debts or gifts of one class are cut in proportion, to the cent, and
    none is paid more than its amount.
 7. **Nothing goes to a stranger.** A gift or a share is paid only to someone that its clause names,
-   or to their descendants, and doesn't fail while one of its choices can take.
+   or to their descendants, and doesn't lapse while one of its choices can take.
 8. **A sound case is accepted.** A case is refused only for a mistake that it really has, or because
    money is left that nobody can take.
 

@@ -94,17 +94,48 @@ These hold for every distribution that `distribute` returns:
 - Where a gift or a share passes to descendants, their portions add up to exactly what it pays. Each
   step down the tree splits its amount into branches that are equal to within a cent.
 - Only survivors receive anything.
-- A gift that doesn't fail is due at its full value. If a gift's first choice is a person who
-  survived, it doesn't lapse, and none of it goes to anyone else.
+- Each gift and share has the taker that the will and the rules give it: the first choice, or else
+  the first substitute who can take, or else descendants by anti-lapse. Nobody is paid from a clause
+  unless it names them or an ancestor of theirs, and a gift never lapses while one of its choices
+  can take.
+- A gift stands, lapses, fails as gone or becomes cash just as the rules say. One that doesn't fail
+  is due at its full value. An item is handed over in kind just when it stands and isn't reduced.
+- A family's portions are where its descents end. The first descent divides the whole payout, each
+  has one branch for each head that the branching rule gives, and all that reaches a head who died
+  first is divided in turn. Only living descendants of that family receive any of it.
+- Each share of the remainder that has a taker gets its weight's fraction, to within a cent, with
+  failed shares counted or left out as the rules say. The heirs at law divide what's left in the
+  same way. Nothing is left for them if every share has a taker, or if one has and failed shares go
+  to the others.
+
+These hold for every case that's passed in:
+
+- A case that has no mistake is accepted, if nothing is left after the debts and gifts, or the will
+  disposes of the whole remainder, or an heir at law can take. The mistakes are every `Problem` but
+  `NoHeir`.
+- A refusal for a mistake names one that the case really has, and a case that has one is refused,
+  apart from loops (see below).
+- `NoHeir` is given only if money is left after the debts and gifts, the will has no share or one
+  that fails, and no heir at law can take.
+- Nothing panics, outside the `graph` package's searches of the family tree and the check of a loop
+  that it finds.
+
+The proofs take the standard library's and `graph`'s own claims as given. They don't show that a
+call ends, or that it has enough memory.
+
+## What's checked on every call
+- Negative amounts and weights below 1 are rejected before anything runs.
+- A loop that `graph` reports is confirmed before a case is refused for it. The call would panic if
+  it weren't one.
 
 ## What's only tested
-These are tested by example, and against a plain model on generated estates:
+- Who gets an odd cent, and the order of the descents, branches and portions. Where a failed share's
+  own part goes to the heirs at law, that rounding also settles the last cents of that part, and so
+  whether a tiny remainder is refused for having no heir.
+- That every loop in a family tree is found. It's tried on all trees of three people, and on
+  generated ones of eight.
+- That the searches of the tree don't panic, and that a call ends. Those are tried on the largest
+  amounts, on families 100,000 wide or deep, and on 200,000 gifts, which take about two seconds.
+- The wording of each refusal, and the Rust caller.
 
-- Which substitute or descendants take, and which people head the branches.
-- Whether a gone item fails or becomes cash.
-- How the remainder is divided among its shares and the heirs at law, and who gets an odd cent.
-
-Examples alone test which cases are refused, whether an item is handed over in kind, and the Rust
-caller. That a call finishes without a panic is tested too, on the largest amounts and on 200,000
-gifts, which take about two seconds. Negative amounts and weights below 1 are checked on every call,
-and rejected.
+Every field of the distribution is also compared with a plain model, on generated estates.

@@ -132,10 +132,10 @@ pub fn to_descendants(
     invariant are_below(descents, ancestor, family.people)
 
     round = divide_each(undivided, family, branching)
+    proof branches_add_up(round)
 
     // Someone may inherit through both parents. If each line were followed on its own, the work
     // could double with every generation.
-    proof branches_add_up(round)
     next = pooled(branches_where(false, round, family))
     proof {
       round_stays_below(round, undivided, next, ancestor, family.people, branching)
