@@ -113,27 +113,27 @@ These hold for every case that's passed in:
 - A case that has no mistake is accepted, if nothing is left after the debts and gifts, or the will
   disposes of the whole remainder, or an heir at law can take. The mistakes are every `Problem` but
   `NoHeir`.
-- A refusal for a mistake names one that the case really has, and a case that has one is refused,
-  apart from loops (see below).
+- A refusal for a mistake names one that the case really has, and a case that has one is never
+  accepted.
 - `NoHeir` is given only if money is left after the debts and gifts, the will has no share or one
   that fails, and no heir at law can take.
-- Nothing panics, outside the `graph` package's searches of the family tree and the check of a loop
-  that it finds.
+- Nothing panics, outside the `graph` package's searches of the family tree and the checks of what
+  they find.
 
 The proofs take the standard library's and `graph`'s own claims as given. They don't show that a
 call ends, or that it has enough memory.
 
 ## What's checked on every call
 - Negative amounts and weights below 1 are rejected before anything runs.
-- A loop that `graph` reports is confirmed before a case is refused for it. The call would panic if
-  it weren't one.
+- `graph` either finds a loop in the family tree or puts parents before their children, and its
+  answer is confirmed. The call would panic if it were wrong.
 
 ## What's only tested
 - Who gets an odd cent, and the order of the descents, branches and portions. Where a failed share's
   own part goes to the heirs at law, that rounding also settles the last cents of that part, and so
   whether a tiny remainder is refused for having no heir.
-- That every loop in a family tree is found. It's tried on all trees of three people, and on
-  generated ones of eight.
+- That `graph`'s answer about loops passes that check. It's tried on all trees of three people, and
+  on generated ones of eight.
 - That the searches of the tree don't panic, and that a call ends. Those are tried on the largest
   amounts, on families 100,000 wide or deep, and on 200,000 gifts, which take about two seconds.
 - The wording of each refusal, and the Rust caller.

@@ -159,17 +159,13 @@ export fn distribute(estate: Estate, rules: Rules) -> Distribution fails Problem
     }
   }
 
-  // A case with a mistake is refused. That's only tested of a loop in the family tree.
-  claim if succeeds {
-    every problem: Problem {
-      problem is :own_ancestor(_) or not has_mistake(estate, rules, law, problem)
-    }
-  }
+  // A case with a mistake is refused.
+  claim if succeeds { is_sound }
 
   // Those claims are about calls that return, so this rules out a panic. The exceptions are inside
-  // the searches that `graph` makes of the family tree, and in the check of a loop that it finds.
+  // the searches that `graph` makes of the family tree, and in the checks of what it finds.
   claim never panics except [
-    family.check_for_loops,
+    family.count_generations,
     family.living_lines,
     family.is_a_loop,
     family.Family.children_of,

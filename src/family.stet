@@ -33,11 +33,14 @@ pub type Family {
   // The list that it was read from.
   pub readonly people: ProofOnly<List<Person>>,
   pub readonly survivors: Set<Text>,
+  // How many generations are listed above each person, along their longest line.
+  pub readonly generations: Map<Text, Int>,
   // Each person's children, leaving out those whose line has died out.
   children: Map<Text, List<Text>>,
 }
   // It holds just what that list says.
   claim every name: Text { @survivors.has(name) == is_survivor(@people, name) }
+  claim puts_ancestors_first(@generations, @people)
   claim every name: Text { @children.has(name) == is_listed(@people, name) }
   claim every parent, listed in @children {
     listed.all_distinct(name => name) and every name: Text {
@@ -49,13 +52,11 @@ pub fn Family.new(people: [Person]) -> Family fails Problem {
   claim if succeeds { identical(result.people, people) }
   claim if fails problem { have_mistake(people, problem) }
   claim if succeeds {
-    every problem: Problem {
-      problem is :own_ancestor(_) or not have_mistake(people, problem)
-    }
+    every problem: Problem { not have_mistake(people, problem) }
   }
 
   parents = parents_by_name(people)
-  check_for_loops(people, parents)
+  generations = count_generations(people, parents)
 
   var survivors = Set<Text>()
   for person in people {
@@ -63,7 +64,7 @@ pub fn Family.new(people: [Person]) -> Family fails Problem {
   }
 
   children = children_among(living_lines(survivors, parents, proof_only(people)), people)
-  Family { people: proof_only(people), survivors, children }
+  Family { people: proof_only(people), survivors, generations, children }
 }
 
 // Whether `problem` is true of the family tree.
@@ -190,19 +191,59 @@ fn parents_by_name(people: [Person]) -> Map<Text, List<Text>> fails Problem {
   parents
 }
 
-fn check_for_loops(people: [Person], parents: Map<Text, List<Text>>) fails Problem {
+// Returns each person's generation, or refuses a tree that has a loop. `graph` claims nothing of
+// the order or the loop that it finds, so both are confirmed here.
+fn count_generations(people: [Person], parents: Map<Text, List<Text>>) -> Map<Text, Int>
+    fails Problem {
   proved require are_parents_in(people, parents)
+  claim if succeeds { puts_ancestors_first(result, people) }
   claim if fails problem { have_mistake(people, problem) }
 
   links = people.flat_map(person => person.parents.map(parent => (person.name, parent)))
-  if graph.dependency_order(people.map(person => person.name), links) is :cycle(members) {
-    // `graph` claims nothing of its loop, so that's confirmed before a case is refused for it.
-    if not is_a_loop(members, parents, proof_only(people)) {
-      panic("each has the next as a parent")
-    }
+  order = match graph.dependency_order(people.map(person => person.name), links) {
+    :sorted(order) => order
+    :cycle(members) => {
+      if not is_a_loop(members, parents, proof_only(people)) {
+        panic("each has the next as a parent")
+      }
 
-    fail :own_ancestor(members[0])
+      fail :own_ancestor(members[0])
+    }
   }
+
+  var generations = Map<Text, Int>()
+  for name in order {
+    generations[name] = parents[name].map(parent => generations[parent] + 1).max() else 0
+  }
+
+  if not people.all(person => follows_parents(person, generations)) {
+    panic("parents come before their children")
+  }
+
+  proof ancestors_come_first(people, generations)
+  generations
+}
+
+fn follows_parents(person: Person, generations: Map<Text, Int>) -> Bool {
+  generations.get(person.name) is some(own)
+    and person.parents.all(parent => generations.get(parent) is some(above) and above < own)
+}
+
+// Whether everyone has a generation, which is later than that of each of their ancestors. So nobody
+// is their own ancestor.
+spec fn puts_ancestors_first(generations: Map<Text, Int>, people: [Person]) -> Bool {
+  every name: Text {
+    if is_listed(people, name) { generations.has(name) }
+  }
+    and every name: Text {
+      every ancestor: Text {
+        if descends(people, name, ancestor) { is_earlier(ancestor, name, generations) }
+      }
+    }
+}
+
+spec fn is_earlier(name: Text, other: Text, generations: Map<Text, Int>) -> Bool {
+  generations.has(name) and generations.has(other) and generations[name] < generations[other]
 }
 
 // Whether each of `members` is a child of the next, and the last is a child of the first.

@@ -27,6 +27,11 @@ test "a child may be listed before a parent, or name that parent twice" {
   expect family.branch_heads("Top", :at_children) == ["A", "B"]
 }
 
+test "a person's generation is counted along their longest line" {
+  family = Family.new([alive("B", ["Top", "A"]), dead("A", ["Top"]), dead("Top"), alive("Friend")])
+  expect family.generations == Map.of_pairs([("Top", 0), ("A", 1), ("B", 2), ("Friend", 0)])
+}
+
 test "a tree with a repeated name, an unknown parent or a loop is refused" {
   expect Family.new([alive("A"), dead("A")]) fails :person_listed_twice("A")
   expect Family.new([alive("A", ["a"])]) fails :unknown_person("a")
@@ -34,7 +39,7 @@ test "a tree with a repeated name, an unknown parent or a loop is refused" {
   expect Family.new([dead("A", ["B"]), dead("B", ["A"])]) fails :own_ancestor("A" | "B")
 }
 
-// That a loop is always found isn't proved, so this tries every way to link three people.
+// The proofs allow a panic if `graph` is wrong, so this tries every way to link three people.
 test "a tree of three is refused just when it has a loop" {
   links = each(0..512)
   survived = each(true, false)

@@ -11,6 +11,47 @@ spec fn are_parents_in(people: [Person], parents: Map<Text, List<Text>>) -> Bool
     }
 }
 
+// If each child comes after their parents, they come after all their ancestors.
+proof fn ancestors_come_first(people: [Person], generations: Map<Text, Int>) {
+  require every person in people { follows_parents(person, generations) }
+  claim puts_ancestors_first(generations, people)
+
+  prove every name: Text {
+    every ancestor: Text {
+      every depth: Depth {
+        if depth.generations >= 1 and is_below(people, name, ancestor, depth.generations) {
+          is_earlier(ancestor, name, generations)
+        }
+      }
+    }
+  } by {
+    ancestor_comes_first(people, generations, name, ancestor, depth.generations)
+  }
+}
+
+proof fn ancestor_comes_first(
+  people: [Person],
+  generations: Map<Text, Int>,
+  name: Text,
+  ancestor: Text,
+  steps: Int,
+) {
+  require every person in people { follows_parents(person, generations) }
+  require steps >= 1, is_below(people, name, ancestor, steps)
+  decreases steps
+  claim is_earlier(ancestor, name, generations)
+
+  prove every parent: Text {
+    if is_child(people, name, parent) and is_below(people, parent, ancestor, steps - 1) {
+      is_earlier(ancestor, name, generations)
+    }
+  } by {
+    if steps > 1 {
+      ancestor_comes_first(people, generations, parent, ancestor, steps - 1)
+    }
+  }
+}
+
 // A search up from the survivors finds only people whose line goes on.
 proof fn found_lines_go_on(people: [Person], found: [Text], count: Int) {
   require 0 <= count <= found.size
