@@ -48,3 +48,25 @@ test "someone who inherits through both parents has one portion, however many li
   payout = to_descendants("Top", 9.99, Family.new(people), each(Branching.all))
   expect receipts(payout.portions) == "Heir 9.99"
 }
+
+test "a grandchild who was adopted and died first leaves equal parts to their children" {
+  family = Family.new([
+    dead("Morgan"),
+    dead("Bob", ["Morgan"]),
+    dead("Eli", ["Bob", "Morgan"]),
+    alive("Fay", ["Eli"]),
+    alive("Gus", ["Eli"]),
+  ])
+
+  payout = to_descendants("Morgan", 1000.02, family, :at_children)
+  expect receipts(payout.portions) == "Fay 500.01, Gus 500.01"
+}
+
+test "the working doesn't outgrow a family whose lines have many different lengths" {
+  var people: List<family.Person> = [dead("0"), dead("1", ["0"])]
+  for at in 2..200 { people.push(dead("{at}", ["{at - 1}", "{at - 2}"])) }
+  people.push(alive("Heir", ["199"]))
+
+  payout = to_descendants("0", 9.99, Family.new(people), :at_children)
+  expect payout.descents.size == 200 and receipts(payout.portions) == "Heir 9.99"
+}
