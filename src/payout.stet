@@ -41,7 +41,7 @@ pub spec fn Payout.is_all_for(self, name: Text) -> Bool {
 }
 
 // Whether the descents work the amount down `ancestor`'s family, and the portions are where they
-// end.
+// end. All that reaches someone who died first is divided in one descent, so it's rounded once.
 pub spec fn Payout.is_worked_down_from(
   self,
   ancestor: Text,
@@ -54,7 +54,7 @@ pub spec fn Payout.is_worked_down_from(
     and every descent in @descents {
       descent.is_even() and descent.has_right_heads(people, branching)
     }
-    and is_regrouping(shares_of(@descents), [whole] + branches_of_the_dead(@descents, people))
+    and is_pool_of(shares_of(@descents), [whole] + branches_of_the_dead(@descents, people))
     and is_pool_of(@portions, branches_of_survivors(@descents, people))
 }
 
