@@ -43,9 +43,9 @@
 - Each division rounds down, and gives the odd cents to the parts that lost the most, or to the
   earliest listed on a tie. A family is divided one generation at a time, so two branches differ by a
   cent at most.
-- Where two lines reach someone who died first in the same round of division, their parts are added
-  up before they're divided again. The working lists those rounds in order, and lists people in the
-  order that they first receive something.
+- All of a payout that reaches someone who died first is added up, and divided once.
+- The working lists descents by generation, which is counted along a person's longest line of listed
+  ancestors. It lists people in the order that they first receive something.
 - Someone whose gift or share comes to nothing is still listed, with 0.00.
 - Amounts are in one currency with two decimal places. The assets, the debts and the gifts that stand
   may each add up to 2^63 - 1 cents.

@@ -102,7 +102,8 @@ These hold for every distribution that `distribute` returns:
   is due at its full value. An item is handed over in kind just when it stands and isn't reduced.
 - A family's portions are where its descents end. The first descent divides the whole payout, each
   has one branch for each head that the branching rule gives, and all that reaches a head who died
-  first is divided in turn. Only living descendants of that family receive any of it.
+  first is divided in turn, in one descent. Only living descendants of that family receive any of
+  it.
 - Each share of the remainder that has a taker gets its weight's fraction, to within a cent, with
   failed shares counted or left out as the rules say. The heirs at law divide what's left in the
   same way. Nothing is left for them if every share has a taker, or if one has and failed shares go

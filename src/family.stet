@@ -242,7 +242,7 @@ spec fn puts_ancestors_first(generations: Map<Text, Int>, people: [Person]) -> B
     }
 }
 
-spec fn is_earlier(name: Text, other: Text, generations: Map<Text, Int>) -> Bool {
+pub spec fn is_earlier(name: Text, other: Text, generations: Map<Text, Int>) -> Bool {
   generations.has(name) and generations.has(other) and generations[name] < generations[other]
 }
 

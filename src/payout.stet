@@ -2,7 +2,7 @@
 
 part proofs/payout
 
-import ./family { Branching, Family, Person }
+import ./family { Branching, Family, Person, is_earlier }
 import ./kinship { descends, heads_a_branch, is_survivor }
 import ./money { Amount, Money }
 
@@ -87,14 +87,6 @@ spec fn branches_of_the_dead(descents: [Descent], people: [Person]) -> [Portion]
     .filter(branch => not is_survivor(people, branch.name))
 }
 
-// Whether `groups` gives the same people the same totals as `parts`, in no more pieces.
-spec fn is_regrouping(groups: [Portion], parts: [Portion]) -> Bool {
-  every name: Text {
-    total_for(name, groups) == total_for(name, parts)
-      and min(1, count_for(name, parts)) <= count_for(name, groups) <= count_for(name, parts)
-  }
-}
-
 pub fn nothing() -> Payout { Payout { amount: 0, descents: [], portions: [] } }
 
 pub fn to_person(name: Text, amount: Amount) -> Payout {
@@ -119,10 +111,11 @@ pub fn to_descendants(
   while not undivided.is_empty() {
     invariant total(branches_of_survivors(descents, family.people)) + total(undivided) == amount
     invariant (shares_of(descents) + undivided).first() == whole
-    invariant is_regrouping(
+    invariant is_pool_of(
       shares_of(descents) + undivided,
       [whole] + branches_of_the_dead(descents, family.people),
     )
+    invariant are_earlier(shares_of(descents), undivided, family)
     invariant every descent in descents {
       descent.is_even() and descent.has_right_heads(family.people, branching)
     }
@@ -131,16 +124,19 @@ pub fn to_descendants(
     invariant are_within(undivided, ancestor, family.people)
     invariant are_below(descents, ancestor, family.people)
 
-    round = divide_each(undivided, family, branching)
+    // Lines of different lengths may reach the same person. Their part waits for its generation, so
+    // that it's whole when it's divided.
+    (ready, waiting) = split_off_earliest(undivided, family)
+    round = divide_each(ready, family, branching)
     proof branches_add_up(round)
 
-    // Someone may inherit through both parents. If each line were followed on its own, the work
-    // could double with every generation.
-    next = pooled(branches_where(false, round, family))
+    spec waited = waiting
+    next = pooled(waiting + branches_where(false, round, family))
     proof {
-      round_stays_below(round, undivided, next, ancestor, family.people, branching)
-      dead_heads_have_heirs(round, next, family.people, branching)
-      round_keeps_totals(descents, round, next, whole, family.people)
+      round_stays_below(round, ready, waited, next, ancestor, family.people, branching)
+      dead_heads_have_heirs(round, waited, next, family.people, branching)
+      next_is_later(descents, undivided, round, waited, next, family, branching)
+      round_keeps_totals(descents, undivided, round, waited, next, whole, family)
     }
 
     undivided = next
@@ -148,6 +144,21 @@ pub fn to_descendants(
   }
 
   Payout { amount, descents, portions: pooled(branches_where(true, descents, family)) }
+}
+
+// Returns the shares of the earliest generation among `shares`, and the others.
+fn split_off_earliest(shares: [Portion], family: Family) -> (List<Portion>, List<Portion>) {
+  proved require not shares.is_empty()
+  proved require every share in shares { family.can_divide(share.name) }
+  claim never panics
+  claim not result.0.is_empty() and is_split_into(shares, result.0, result.1)
+  claim are_one_generation(result.0, family) and are_earlier(result.0, result.1, family)
+
+  earliest = shares.map(share => family.generations[share.name]).min() else panic("there's a share")
+  (
+    shares.filter(share => family.generations[share.name] == earliest),
+    shares.filter(share => family.generations[share.name] != earliest),
+  )
 }
 
 // Returns the branches whose heads survived, or those whose heads didn't.
@@ -259,8 +270,4 @@ pub spec fn total(portions: [Portion]) -> Money { portions.sum(portion => portio
 
 spec fn total_for(name: Text, portions: [Portion]) -> Money {
   portions.sum(portion => if portion.name == name { portion.amount } else { 0 })
-}
-
-spec fn count_for(name: Text, portions: [Portion]) -> Int {
-  portions.count(portion => portion.name == name)
 }

@@ -181,7 +181,7 @@ fn payout_for(taker: Taker, cents: Int, people: [Person], rules: Rules) -> Payou
   match taker {
     :person(name) => Payout { amount, descents: [], portions: [Portion { name, amount }] }
     :descendants_of(name) => {
-      descents = descents_from([Portion { name, amount }], people, rules)
+      descents = descents_from(Portion { name, amount }, people, rules)
       branches = descents.flat_map(descent => descent.branches)
       portions = by_person(branches.filter(branch => survived(branch.name, people)))
       Payout { amount, descents, portions }
@@ -189,17 +189,25 @@ fn payout_for(taker: Taker, cents: Int, people: [Person], rules: Rules) -> Payou
   }
 }
 
-// Divides each of `shares`, and then the parts of those who died first.
-fn descents_from(shares: [Portion], people: [Person], rules: Rules) -> List<Descent> {
-  if shares.is_empty() { return [] }
-  descents = shares.map(share => {
-    branches = branches_of(share, people, rules)
-    Descent { ancestor: share.name, amount: share.amount, branches }
-  })
+// Divides `whole`, and then, a generation at a time, all that has reached each person who died
+// first.
+fn descents_from(whole: Portion, people: [Person], rules: Rules) -> List<Descent> {
+  var descents = List<Descent>()
+  for generation in 0..people.size {
+    parts = descents.flat_map(descent => descent.branches)
+    for share in by_person([whole] + parts.filter(part => not survived(part.name, people))) {
+      if generation_of(share.name, people) != generation { continue }
+      branches = branches_of(share, people, rules)
+      descents.push(Descent { ancestor: share.name, amount: share.amount, branches })
+    }
+  }
 
-  parts = descents.flat_map(descent => descent.branches)
-  undivided = by_person(parts.filter(part => not survived(part.name, people)))
-  descents + descents_from(undivided, people, rules)
+  descents
+}
+
+fn generation_of(name: Text, people: [Person]) -> Int {
+  person = people.first_where(person => person.name == name) else panic("they're listed")
+  person.parents.map(parent => 1 + generation_of(parent, people)).max() else 0
 }
 
 // A second way to work out a family's portions. It follows each line of descent on its own, so it
