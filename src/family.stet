@@ -56,6 +56,10 @@ pub fn Family.new(people: [Person]) -> Family fails Problem {
   }
 
   parents = parents_by_name(people)
+  prove every person in people {
+    every parent in person.parents { is_listed(people, parent) }
+  }
+
   generations = count_generations(people, parents)
 
   var survivors = Set<Text>()
@@ -349,16 +353,11 @@ pub fn Family.descendants(self, ancestors: [Text]) -> Set<Text> {
   children = @children_of_any(ancestors)
   found = graph.reachable(children, name => @children_of(name))
   spec keys = found.keys()
-  prove every name in keys { @children.has(name) }
 
   prove every name in found {
     line_goes_on(@people, name) and descends_from_any(@people, name, ancestors)
   } by {
     found_people_descend(@people, keys, ancestors, found.size)
-  }
-
-  prove every name in found {
-    every child in @children[name] { found.has(child) }
   }
 
   prove has_children_of_all(@people, found, ancestors)

@@ -160,15 +160,9 @@ proof fn regrouping_is_pool(pool: [Portion], portions: [Portion]) {
   prove every at, entry in pool {
     every earlier in pool[..at] { earlier.name != entry.name }
   } by {
-    prove pool == pool[..at] + [entry] + pool[at + 1..]
     prove count_for(entry.name, pool[..at]) == 0
   }
 
-  prove every entry in pool { entry.amount == total_for(entry.name, portions) } by {
-    one_entry_each(entry.name, pool)
-  }
-
-  prove every entry in pool { count_for(entry.name, portions) > 0 }
   prove every portion in portions { count_for(portion.name, pool) > 0 }
 }
 
@@ -184,22 +178,7 @@ proof fn pool_is_regrouping(pool: [Portion], portions: [Portion]) {
   prove every name: Text {
     total_for(name, pool) == total_for(name, portions)
       and count_for(name, pool) == min(1, count_for(name, portions))
-  } by {
-    one_entry_each(name, pool)
   }
-}
-
-proof fn one_entry_each(name: Text, pool: [Portion]) {
-  require every at, entry in pool {
-    every earlier in pool[..at] { earlier.name != entry.name }
-  }
-
-  claim count_for(name, pool) <= 1
-  claim every entry in pool {
-    if entry.name == name { total_for(name, pool) == entry.amount }
-  }
-
-  if pool.size > 0 { one_entry_each(name, pool[..pool.size - 1]) }
 }
 
 proof fn dead_heads_have_heirs(
