@@ -62,3 +62,15 @@ fn a_very_deep_family() {
         assert_eq!(result.beneficiaries[0].amount.units(), i64::MAX);
     }
 }
+
+#[test]
+fn a_very_deep_family_in_which_every_grandchild_is_adopted() {
+    let mut people = vec![dead("1", &["0"])];
+    people.extend((2..=MANY).map(|number| {
+        dead(&number.to_string(), &[&(number - 1).to_string(), &(number - 2).to_string()])
+    }));
+    people.push(alive("Heir", &[&MANY.to_string()]));
+
+    let result = distributed(&family_estate(people), &sample::rules());
+    assert_eq!(result.remainder.shares[0].payout.descents.len(), MANY + 1);
+}
