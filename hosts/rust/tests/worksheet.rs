@@ -38,3 +38,10 @@ fn a_bad_amount_prints_no_worksheet() {
         assert!(output.stdout.is_empty());
     }
 }
+
+#[test]
+fn an_amount_typed_with_a_space_prints_no_worksheet() {
+    let output = adviser(&["41", "000"]);
+    assert_eq!(output.status.code(), Some(1));
+    assert!(output.stdout.is_empty());
+}
