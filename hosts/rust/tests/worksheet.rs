@@ -1,6 +1,8 @@
+use std::ffi::OsStr;
+use std::os::unix::ffi::OsStrExt;
 use std::process::{Command, Output};
 
-fn adviser(arguments: &[&str]) -> Output {
+fn adviser(arguments: &[impl AsRef<OsStr>]) -> Output {
     Command::new(env!("CARGO_BIN_EXE_adviser")).args(arguments).output().unwrap()
 }
 
@@ -44,4 +46,21 @@ fn an_amount_typed_with_a_space_prints_no_worksheet() {
     let output = adviser(&["41", "000"]);
     assert_eq!(output.status.code(), Some(1));
     assert!(output.stdout.is_empty());
+}
+
+#[test]
+fn a_worksheet_is_printed_just_when_all_that_was_typed_is_one_amount() {
+    let amounts = ["41", "000", "0.50"].map(OsStr::new);
+    let others = ["", "-1", "dollars"].map(OsStr::new);
+    let words = [&amounts[..], &others, &[OsStr::from_bytes(b"\xa341")]].concat();
+
+    for &first in &words {
+        let pairs = words.iter().map(|&second| vec![first, second]);
+        for arguments in pairs.chain([vec![first], vec![first; 3]]) {
+            let is_amount = arguments.len() == 1 && amounts.contains(&first);
+            let output = adviser(&arguments);
+            assert_eq!(output.status.code(), Some(if is_amount { 0 } else { 1 }), "{arguments:?}");
+            assert_eq!(output.stdout.is_empty(), !is_amount, "{arguments:?}");
+        }
+    }
 }
