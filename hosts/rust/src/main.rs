@@ -16,12 +16,15 @@ fn main() -> ExitCode {
 
 fn run() -> Result<(), Box<dyn Error>> {
     let mut estate = sample::estate();
-    if let Some(amount) = env::args().nth(1) {
-        estate.debts.push(Debt {
+    let arguments: Vec<_> = env::args_os().skip(1).collect();
+    match arguments.as_slice() {
+        [] => {}
+        [amount] => estate.debts.push(Debt {
             creditor: "Late creditor".into(),
             class: "ordinary".into(),
-            amount: amount.parse()?,
-        });
+            amount: amount.to_string_lossy().parse()?,
+        }),
+        _ => return Err("give one amount with no spaces, such as 41000.00".into()),
     }
 
     print!("{}", Worksheet(&distribute(&estate, &sample::rules())?));
