@@ -9,10 +9,27 @@
   a failed share of the remainder goes. None has a default, since each is a legal judgment.
 - **Is a debt tied to an item, such as a loan on equipment?** We take it that it isn't. To leave the
   loan with the item, the adviser lists the item at its net value and leaves the debt out.
+- **Does someone who descends through two lines inherit through both?** They do. If Morgan leaves
+  900.00 to the family, and adopted Dee, the only child of a late son, Bob, Dee gets 600.00 and
+  Morgan's other child 300.00. Some laws allow only the larger share, which would need a new rule.
+- **Should anti-lapse govern the heirs at law?** It does. With `everyone`, a late spouse who's named
+  as an heir at law passes their share to a stepchild. With `nobody`, a late son's children get
+  nothing. The adviser can override either by `must_survive` or a substitute. The alternative is a
+  separate rule for heirs at law.
+- **May an item be sold to pay cash of its own class?** It may, even with no debts. So if a gone
+  item is replaced by cash and the estate has none, the equipment that's still there is reduced. The
+  alternative is to give replacement cash a class of its own.
+- **Is an item that's worth nothing handed over while debts are unpaid?** It is, as it costs the
+  creditors nothing. But an adviser who puts 0.00 for "not yet valued" is told to hand it over. The
+  alternative is to hold it back whenever a debt or a more protected gift is short.
+- **Should odd cents be evened out across divisions?** They aren't, so someone who's listed first
+  can gain a cent from each gift, and from each line that they inherit through. Order can also
+  decide a refusal: if 0.01 is left for two equal shares, and one fails to heirs at law who can't
+  take, the case is refused only if the failed share is listed first.
 
 ## Rules that must always hold
 1. **Every cent is accounted for.** Debts paid and gifts distributed equal the estate's value.
-2. **Creditors come first.** Nobody inherits while a debt is unpaid.
+2. **Creditors come first.** Nobody inherits anything of value while a debt is unpaid.
 3. **A protected gift is cut last.** A class of gift is reduced only after the remainder and the
    classes below it are exhausted.
 4. **A family's share stays whole.** Where a share passes to descendants, their portions add up to
@@ -41,11 +58,12 @@
 - Where branches start at the children, someone who descends through two lines inherits through
   both. Where they start at the nearest survivors, each member of that generation heads one branch.
 - Each division rounds down, and gives the odd cents to the parts that lost the most, or to the
-  earliest listed on a tie. A family is divided one generation at a time, so two branches differ by a
-  cent at most.
+  earliest in the working on a tie. A family is divided one step at a time, so two branches of one
+  descent differ by a cent at most.
 - All of a payout that reaches someone who died first is added up, and divided once.
 - The working lists descents by generation, which is counted along a person's longest line of listed
-  ancestors. It lists people in the order that they first receive something.
-- Someone whose gift or share comes to nothing is still listed, with 0.00.
+  ancestors. It lists people in the order of their first portions.
+- Someone whose gift or share comes to 0.00 is still listed, and so is an heir at law who isn't
+  needed. Nobody is listed for a gift or a share that fails.
 - Amounts are in one currency with two decimal places. The assets, the debts and the gifts that stand
   may each add up to 2^63 - 1 cents.

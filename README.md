@@ -133,6 +133,7 @@ call ends, or that it has enough memory.
 - Who gets an odd cent, and the order of the descents, branches and portions. Where a failed share's
   own part goes to the heirs at law, that rounding also settles the last cents of that part, and so
   whether a tiny remainder is refused for having no heir.
+- The amount that `NoHeir` gives, if some share of the remainder has a taker.
 - That `graph`'s answer about loops passes that check. It's tried on all trees of three people, and
   on generated ones of eight.
 - That the searches of the tree don't panic, and that a call ends. Those are tried on the largest
@@ -140,3 +141,9 @@ call ends, or that it has enough memory.
 - The wording of each refusal, and the Rust caller.
 
 Every field of the distribution is also compared with a plain model, on generated estates.
+
+## What's slow
+These shapes, both far larger than any real case, take time that grows faster than their size:
+
+- A class of its own for each debt or gift. 10,000 classes take 0.1 s, and 100,000 take 10 s.
+- Thousands of generations who all died first, and whose lines keep meeting. 2,000 can take 8 s.

@@ -120,7 +120,7 @@ export fn distribute(estate: Estate, rules: Rules) -> Distribution fails Problem
     result.remainder.is_divided_by(estate.remainder, rules.failed_shares, rules.heirs_at_law, law)
   }
 
-  // A share whose first choice can take never gets less than the will's fraction.
+  // A share whose first choice can take gets at least the will's fraction, to within a cent.
   claim if succeeds {
     every line in result.remainder.shares {
       if law.can_take(line.share.destination.to) {

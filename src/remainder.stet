@@ -140,7 +140,7 @@ pub spec fn ShareLine.is_paid_at_least(self, amount: Amount, shares: [Share]) ->
   (@payout.amount.units + 1) * shares.sum(share => share.weight) > amount.units * @share.weight
 }
 
-// The failure of one share never costs another anything.
+// The failure of one share costs another at most an odd cent.
 proof fn no_share_shrinks(
   lines: [ShareLine],
   amount: Amount,
