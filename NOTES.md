@@ -1,31 +1,7 @@
 # Notes
 
 ## Open questions about the spec
-- **Who takes what nobody can?** The spec says that debts and gifts add up to the estate, so there's
-  no "unclaimed" total. If money is left and neither the will nor the adviser's heirs at law have a
-  living taker, the case is refused, and the refusal gives the amount.
-- **Which rules may an adviser choose?** The spec names none. We offer the order of debts, the order
-  of gifts, whose gifts pass to descendants, what a gone item gives, where branches start, and where
-  a failed share of the remainder goes. None has a default, since each is a legal judgment.
-- **Is a debt tied to an item, such as a loan on equipment?** We take it that it isn't. To leave the
-  loan with the item, the adviser lists the item at its net value and leaves the debt out.
-- **Does someone who descends through two lines inherit through both?** They do. If Morgan leaves
-  900.00 to the family, and adopted Dee, the only child of a late son, Bob, Dee gets 600.00 and
-  Morgan's other child 300.00. Some laws allow only the larger share, which would need a new rule.
-- **Should anti-lapse govern the heirs at law?** It does. With `everyone`, a late spouse who's named
-  as an heir at law passes their share to a stepchild. With `nobody`, a late son's children get
-  nothing. The adviser can override either by `must_survive` or a substitute. The alternative is a
-  separate rule for heirs at law.
-- **May an item be sold to pay cash of its own class?** It may, even with no debts. So if a gone
-  item is replaced by cash and the estate has none, the equipment that's still there is reduced. The
-  alternative is to give replacement cash a class of its own.
-- **Is an item that's worth nothing handed over while debts are unpaid?** It is, as it costs the
-  creditors nothing. But an adviser who puts 0.00 for "not yet valued" is told to hand it over. The
-  alternative is to hold it back whenever a debt or a more protected gift is short.
-- **Should odd cents be evened out across divisions?** They aren't, so someone who's listed first
-  can gain a cent from each gift, and from each line that they inherit through. Order can also
-  decide a refusal: if 0.01 is left for two equal shares, and one fails to heirs at law who can't
-  take, the case is refused only if the failed share is listed first.
+None.
 
 ## Rules that must always hold
 1. **Every cent is accounted for.** Debts paid and gifts distributed equal the estate's value.
@@ -43,6 +19,13 @@
    money is left that nobody can take.
 
 ## Other rules
+- The adviser chooses the order of debts, the order of gifts, whose gifts pass to descendants, what
+  a gone item gives, where branches start, and where a failed share of the remainder goes. None has
+  a default, since each is a legal judgment.
+- Money that nobody can take is refused. If some is left and neither the will nor the heirs at law
+  have a living taker, the refusal gives the amount. There's no "unclaimed" total.
+- A debt isn't tied to an item. To leave a loan with an item, the adviser lists the item at its net
+  value and leaves the debt out.
 - Names match exactly, including case and spaces. Every name and class is checked, even one in a
   gift that fails or a substitute who isn't needed.
 - A case that has several mistakes is refused for one of them.
@@ -51,7 +34,8 @@
   in the gift's class.
 - The order of classes alone decides what's reduced. So if a cash gift ranks with or above an item,
   the item may be reduced to pay it, even with no debts.
-- An item that's listed as worth nothing is handed over even if the estate is insolvent.
+- An item that's listed at 0.00 is handed over even while debts are unpaid, as it costs the
+  creditors nothing.
 - Anti-lapse is tried for the first choice, and then for each substitute, once none of them can take.
   It applies to shares of the remainder and to heirs at law too, unless they say `must_survive`.
 - A survivor takes the whole of their branch, so their own children get none of it.
@@ -60,6 +44,9 @@
 - Each division rounds down, and gives the odd cents to the parts that lost the most, or to the
   earliest in the working on a tie. A family is divided one step at a time, so two branches of one
   descent differ by a cent at most.
+- Odd cents aren't evened out across divisions, so someone who's listed first can gain a cent from
+  each. That holds even where it decides a refusal: if 0.01 is left for two equal shares, and one
+  fails to heirs at law who can't take, the case is refused only if that share is listed first.
 - All of a payout that reaches someone who died first is added up, and divided once.
 - The working lists descents by generation, which is counted along a person's longest line of listed
   ancestors. It lists people in the order of their first portions.

@@ -18,6 +18,9 @@ It returns the working for every line, and each beneficiary's total, or else a `
 what to correct. It knows no jurisdiction's law and writes no documents. [NOTES.md](NOTES.md) has the
 finer rules.
 
+**0.00 never means "not yet valued".** An item that's listed at 0.00 is taken to be worthless, and is
+handed over even while debts are unpaid. Value every item before you rely on a distribution.
+
 ## Try it
 Build the crate, and run the small caller in hosts/rust. It prints the worksheet for a
 [sample estate](hosts/rust/src/sample.rs), and an argument adds a late debt.
