@@ -75,6 +75,7 @@ fn main() -> Result<(), Box<dyn std::error::Error>> {
         branching: Branching::AtChildren,
         failed_shares: FailedShares::ToOtherShares,
         heirs_at_law: vec![],
+        heirs_anti_lapse: AntiLapse::Nobody,
     };
 
     // Docs Project 100.00, Ann 300.00, Dee 150.00, Eli 150.00

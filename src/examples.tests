@@ -41,6 +41,7 @@ pub fn usual_rules() -> Rules {
     branching: :at_children,
     failed_shares: :to_other_shares,
     heirs_at_law: [],
+    heirs_anti_lapse: :nobody,
   }
 }
 

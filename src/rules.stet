@@ -11,12 +11,15 @@ pub data Rules {
   // The classes of gift, with the most protected first. The last class is the first to be reduced.
   gift_order: List<Text>,
   gone_items: GoneItems,
+  // This governs only the will's gifts and its shares of the remainder.
   anti_lapse: AntiLapse,
   branching: Branching,
   failed_shares: FailedShares,
   // Who takes what the will doesn't dispose of. These work like the will's shares of the remainder,
   // and if one fails the others take it.
   heirs_at_law: List<Share>,
+  // This governs only the heirs at law.
+  heirs_anti_lapse: AntiLapse,
 }
 
 // What becomes of a gift of an item that's gone.

@@ -12,7 +12,7 @@ import /src/money { Amount, Money }
 import /src/payout { Portion }
 import /src/remainder { FailedShares, Share }
 import /src/rules { GoneItems, Rules }
-import /src/succession { Destination, Taker }
+import /src/succession { AntiLapse, Destination, Taker }
 
 const people_count = 8
 const classes: List<Text> = ["first", "second", "third"]
@@ -117,14 +117,19 @@ fn some_rules(edit rng: Rng) -> Rules {
     debt_order,
     gift_order,
     gone_items: GoneItems.all[rng.below(2)],
-    anti_lapse: match rng.below(3) {
-      0 => :nobody
-      1 => :everyone
-      else => :descendants_of([some_name(edit rng), some_name(edit rng)])
-    },
+    anti_lapse: some_anti_lapse(edit rng),
     branching: Branching.all[rng.below(2)],
     failed_shares: FailedShares.all[rng.below(2)],
     heirs_at_law: some_shares(edit rng),
+    heirs_anti_lapse: some_anti_lapse(edit rng),
+  }
+}
+
+fn some_anti_lapse(edit rng: Rng) -> AntiLapse {
+  match rng.below(3) {
+    0 => :nobody
+    1 => :everyone
+    else => :descendants_of([some_name(edit rng), some_name(edit rng)])
   }
 }
 

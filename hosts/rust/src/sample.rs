@@ -62,6 +62,7 @@ pub fn rules() -> Rules {
             1,
             Destination::with_defaults(Taker::DescendantsOf("Morgan".into())),
         )],
+        heirs_anti_lapse: AntiLapse::DescendantsOf(names(&["Morgan"])),
     }
 }
 
