@@ -40,6 +40,7 @@ pub data Distribution {
 // Pays the debts of an estate, then its gifts, and divides what's left.
 export fn distribute(estate: Estate, rules: Rules) -> Distribution fails Problem {
   spec law = Law { people: estate.people, anti_lapse: rules.anti_lapse, branching: rules.branching }
+  spec heirs_law = Law { ..law, anti_lapse: rules.heirs_anti_lapse }
 
   // **Every cent is accounted for.**
   claim if succeeds {
@@ -117,7 +118,9 @@ export fn distribute(estate: Estate, rules: Rules) -> Distribution fails Problem
 
   // Each share of the remainder has the taker and the fraction that the will and the rules give it.
   claim if succeeds {
-    result.remainder.is_divided_by(estate.remainder, rules.failed_shares, rules.heirs_at_law, law)
+    result.remainder.is_divided_by(
+      estate.remainder, rules.failed_shares, rules.heirs_at_law, law, heirs_law,
+    )
   }
 
   // A share whose first choice can take gets at least the will's fraction, to within a cent.
@@ -147,13 +150,14 @@ export fn distribute(estate: Estate, rules: Rules) -> Distribution fails Problem
   spec is_sound = every problem: Problem { not has_mistake(estate, rules, law, problem) }
   spec left_over = value_left(estate, rules, law)
 
-  claim if is_sound and (left_over <= 0 or has_heir(estate, rules, law)) { succeeds }
+  claim if is_sound and (left_over <= 0 or has_heir(estate, rules, law, heirs_law)) { succeeds }
 
   // A refusal says something that's true of the case.
   claim if fails problem {
     match problem {
       :no_heir(unclaimed) => remainder.can_go_unclaimed(
         unclaimed, left_over, estate.remainder, rules.failed_shares, rules.heirs_at_law, law,
+        heirs_law,
       )
       else => has_mistake(estate, rules, law, problem)
     }
@@ -232,6 +236,7 @@ spec fn has_mistake(estate: Estate, rules: Rules, law: Law, problem: Problem) ->
   assets.have_mistake(estate.assets, problem)
     or family.have_mistake(estate.people, problem)
     or rules.anti_lapse.has_mistake(estate.people, problem)
+    or rules.heirs_anti_lapse.has_mistake(estate.people, problem)
     or debts.have_mistake(estate.debts, rules.debt_order, problem)
     or gifts.have_mistake(estate.gifts, estate.assets, rules, law, problem)
     or remainder.have_mistake(estate.remainder, law, problem)
@@ -246,7 +251,7 @@ spec fn value_left(estate: Estate, rules: Rules, law: Law) -> Money {
 }
 
 // Whether the will disposes of the whole remainder, or an heir at law can take the rest.
-spec fn has_heir(estate: Estate, rules: Rules, law: Law) -> Bool {
+spec fn has_heir(estate: Estate, rules: Rules, law: Law, heirs_law: Law) -> Bool {
   remainder.dispose_of_all(estate.remainder, rules.failed_shares, law)
-    or any heir in rules.heirs_at_law { heir.has_taker(law) }
+    or any heir in rules.heirs_at_law { heir.has_taker(heirs_law) }
 }

@@ -50,7 +50,7 @@ pub fn divide(
   }
 
   claim if succeeds {
-    result.is_divided_by(shares, failed_shares, heirs_at_law, succession.law)
+    result.is_divided_by(shares, failed_shares, heirs_at_law, succession.law, succession.law)
   }
 
   claim if succeeds {
@@ -61,8 +61,9 @@ pub fn divide(
 
   claim if fails problem {
     match problem {
-      :no_heir(unclaimed) =>
-        can_go_unclaimed(unclaimed, amount, shares, failed_shares, heirs_at_law, succession.law)
+      :no_heir(unclaimed) => can_go_unclaimed(
+        unclaimed, amount, shares, failed_shares, heirs_at_law, succession.law, succession.law,
+      )
       else => have_mistake(shares, succession.law, problem)
         or have_mistake(heirs_at_law, succession.law, problem)
     }
@@ -92,11 +93,12 @@ pub spec fn Remainder.is_divided_by(
   failed_shares: FailedShares,
   heirs_at_law: [Share],
   law: Law,
+  heirs_law: Law,
 ) -> Bool {
   are_shared_out(@shares, @amount, shares, failed_shares, law)
     and total_paid(@shares) + @undisposed == @amount
     and (@undisposed == 0 or not dispose_of_all(shares, failed_shares, law))
-    and are_shared_out(@heirs_at_law, @undisposed, heirs_at_law, :to_other_shares, law)
+    and are_shared_out(@heirs_at_law, @undisposed, heirs_at_law, :to_other_shares, heirs_law)
     and total_paid(@heirs_at_law) == @undisposed
 }
 
@@ -168,10 +170,11 @@ pub spec fn can_go_unclaimed(
   failed_shares: FailedShares,
   heirs_at_law: [Share],
   law: Law,
+  heirs_law: Law,
 ) -> Bool {
   0 < unclaimed <= amount
     and not dispose_of_all(shares, failed_shares, law)
-    and every heir in heirs_at_law { not heir.has_taker(law) }
+    and every heir in heirs_at_law { not heir.has_taker(heirs_law) }
     and (unclaimed == amount or any share in shares { share.has_taker(law) })
 }
 

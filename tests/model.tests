@@ -23,7 +23,8 @@ pub fn distribute(estate: Estate, rules: Rules) -> Distribution fails Problem {
   keeps_failed = rules.failed_shares == :to_heirs_at_law
   shares = pay_shares(edit left, estate.remainder, keeps_failed, estate.people, rules)
   undisposed = left
-  heirs_at_law = pay_shares(edit left, rules.heirs_at_law, false, estate.people, rules)
+  heirs_rules = Rules { ..rules, anti_lapse: rules.heirs_anti_lapse }
+  heirs_at_law = pay_shares(edit left, rules.heirs_at_law, false, estate.people, heirs_rules)
   if left > 0 { fail :no_heir(amount_of(left)) }
 
   payouts = gifts.map(line => line.payout) + (shares + heirs_at_law).map(line => line.payout)
