@@ -17,17 +17,19 @@ None.
    or to their descendants, and doesn't lapse while one of its choices can take.
 8. **A sound case is accepted.** A case is refused only for a mistake that it really has, or because
    money is left that nobody can take.
+9. **Each anti-lapse rule keeps to its own side.** The will's rule never decides who takes an heir
+   at law's share, and the heirs' rule never decides who takes under the will.
 
 ## Other rules
-- The adviser chooses the order of debts, the order of gifts, whose gifts pass to descendants, what
-  a gone item gives, where branches start, and where a failed share of the remainder goes. None has
-  a default, since each is a legal judgment.
+- The adviser chooses the order of debts, the order of gifts, an anti-lapse rule for the will and
+  another for the heirs at law, what a gone item gives, where branches start, and where a failed
+  share of the remainder goes. None has a default, since each is a legal judgment.
 - Money that nobody can take is refused. If some is left and neither the will nor the heirs at law
   have a living taker, the refusal gives the amount. There's no "unclaimed" total.
 - A debt isn't tied to an item. To leave a loan with an item, the adviser lists the item at its net
   value and leaves the debt out.
 - Names match exactly, including case and spaces. Every name and class is checked, even one in a
-  gift that fails or a substitute who isn't needed.
+  gift that fails, or in a substitute or a rule that isn't needed.
 - A case that has several mistakes is refused for one of them.
 - An item can be given only once. To leave one to two friends, list each half as an asset.
 - An item that's gone fails as gone, even if its beneficiary also died. Cash that replaces one stays
@@ -37,7 +39,8 @@ None.
 - An item that's listed at 0.00 is handed over even while debts are unpaid, as it costs the
   creditors nothing.
 - Anti-lapse is tried for the first choice, and then for each substitute, once none of them can take.
-  It applies to shares of the remainder and to heirs at law too, unless they say `must_survive`.
+  The will's rule governs its gifts and its shares of the remainder, and the heirs' rule governs the
+  heirs at law. `must_survive` rules out either.
 - A survivor takes the whole of their branch, so their own children get none of it.
 - Where branches start at the children, someone who descends through two lines inherits through
   both. Where they start at the nearest survivors, each member of that generation heads one branch.

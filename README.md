@@ -12,7 +12,8 @@ You pass in the assets, the debts, a family tree, the will's gifts and the rules
    item that's gone fails or becomes cash.
 3. It reduces the gifts that stand, if it must, starting with the least protected class.
 4. It divides the remainder by the will's shares, and a family's share by branch. What the will
-   doesn't dispose of goes to the heirs at law that you name.
+   doesn't dispose of goes to the heirs at law that you name, who have an anti-lapse rule of their
+   own.
 
 It returns the working for every line, and each beneficiary's total, or else a `Problem` that says
 what to correct. It knows no jurisdiction's law and writes no documents. [NOTES.md](NOTES.md) has the

@@ -178,7 +178,9 @@ export fn distribute(estate: Estate, rules: Rules) -> Distribution fails Problem
   ]
 
   estate_value = assets.estate_value(estate.assets)
-  succession = Succession.new(Family.new(estate.people), rules.anti_lapse, rules.branching)
+  tree = Frozen.of(Family.new(estate.people))
+  succession = Succession.new(tree, rules.anti_lapse, rules.branching)
+  heirs_succession = Succession.new(tree, rules.heirs_anti_lapse, rules.branching)
 
   debt_lines = debts.pay(estate_value, estate.debts, rules.debt_order)
   prove every at in 0..=debt_lines.size { debt_lines[..at].sum(line => line.paid) <= estate_value }
@@ -192,8 +194,9 @@ export fn distribute(estate: Estate, rules: Rules) -> Distribution fails Problem
   gifts_paid = gift_lines.sum(line => line.payout.amount)
 
   left = estate_value - debts_paid - gifts_paid
-  divided =
-    remainder.divide(left, estate.remainder, rules.failed_shares, rules.heirs_at_law, succession)
+  divided = remainder.divide(
+    left, estate.remainder, rules.failed_shares, rules.heirs_at_law, succession, heirs_succession,
+  )
 
   payouts = gift_lines.map(line => line.payout)
     + divided.shares.map(line => line.payout)

@@ -46,7 +46,7 @@ pub fn usual_rules() -> Rules {
 }
 
 pub fn morgans_succession(anti_lapse: AntiLapse = :nobody) -> Succession {
-  Succession.new(Family.new(morgans_people()), anti_lapse, :at_children)
+  Succession.new(Frozen.of(Family.new(morgans_people())), anti_lapse, :at_children)
 }
 
 pub fn to(name: Text) -> Destination { Destination { to: :person(name) } }

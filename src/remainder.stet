@@ -36,7 +36,9 @@ pub fn divide(
   failed_shares: FailedShares,
   heirs_at_law: [Share],
   succession: Succession,
+  heirs_succession: Succession,
 ) -> Remainder fails Problem {
+  proved require identical(heirs_succession.family, succession.family)
   claim if succeeds {
     result.amount == amount
       and total_paid(result.shares) + result.undisposed == amount
@@ -50,7 +52,7 @@ pub fn divide(
   }
 
   claim if succeeds {
-    result.is_divided_by(shares, failed_shares, heirs_at_law, succession.law, succession.law)
+    result.is_divided_by(shares, failed_shares, heirs_at_law, succession.law, heirs_succession.law)
   }
 
   claim if succeeds {
@@ -62,7 +64,8 @@ pub fn divide(
   claim if fails problem {
     match problem {
       :no_heir(unclaimed) => can_go_unclaimed(
-        unclaimed, amount, shares, failed_shares, heirs_at_law, succession.law, succession.law,
+        unclaimed, amount, shares, failed_shares, heirs_at_law, succession.law,
+        heirs_succession.law,
       )
       else => have_mistake(shares, succession.law, problem)
         or have_mistake(heirs_at_law, succession.law, problem)
@@ -78,7 +81,7 @@ pub fn divide(
 
   (share_lines, undisposed) = share_out(amount, shares, failed_shares, succession)
   proof no_share_shrinks(share_lines, amount, shares, failed_shares, succession.law)
-  (heir_lines, unclaimed) = share_out(undisposed, heirs_at_law, :to_other_shares, succession)
+  (heir_lines, unclaimed) = share_out(undisposed, heirs_at_law, :to_other_shares, heirs_succession)
   if unclaimed > 0 { fail :no_heir(unclaimed) }
 
   Remainder { amount, shares: share_lines, undisposed, heirs_at_law: heir_lines }

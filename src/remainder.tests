@@ -10,7 +10,8 @@ fn divided(
   failed_shares: FailedShares,
   heirs: [Share] = [],
 ) -> Remainder {
-  divide(amount, shares, failed_shares, heirs, morgans_succession(:descendants_of(["Morgan"])))
+  succession = morgans_succession(:descendants_of(["Morgan"]))
+  divide(amount, shares, failed_shares, heirs, succession, succession)
 }
 
 fn paid(lines: [ShareLine]) -> Text { receipts(lines.flat_map(line => line.payout.portions)) }

@@ -58,11 +58,12 @@ pub type Basis = first_choice | substitute | anti_lapse
 // Who takes in the end, and why.
 pub data Route { taker: Taker, basis: Basis }
 
-// A family, and the rules for passing things down it.
+// A family, and the rules for passing things down it. The will and the heirs at law have one each,
+// and share the family.
 pub type Succession {
   // What it was made from.
   pub readonly law: ProofOnly<Law>,
-  pub readonly family: Family,
+  pub readonly family: Frozen<Family>,
   covered_by_anti_lapse: Set<Text>,
   branching: Branching,
 }
@@ -74,7 +75,7 @@ pub type Succession {
   }
 
 pub fn Succession.new(
-  take family: Family,
+  take family: Frozen<Family>,
   anti_lapse: AntiLapse,
   branching: Branching,
 ) -> Succession fails Problem {
