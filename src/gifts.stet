@@ -37,6 +37,8 @@ pub spec fn Outcome.route(self) -> Route? {
 pub data GiftLine {
   gift: Gift,
   outcome: Outcome,
+  // The class that it ranked in, which is the gift's own unless it became cash.
+  ranked_in: Text,
   // The gift's full value, or 0 if it failed.
   due: Amount,
   // How much less than `due` is paid out.
@@ -195,7 +197,7 @@ spec fn outcome_for(is_gone: Bool, gone_items: GoneItems, route: Route?) -> Outc
   match (is_gone, gone_items, route) {
     (true, :gift_fails, _) => :item_gone
     (_, _, none) => :lapsed
-    (true, :cash_instead, some(found)) => :cash_for_item(found)
+    (true, :cash_instead(_), some(found)) => :cash_for_item(found)
     (false, _, some(found)) => :stands(found)
   }
 }
@@ -415,6 +417,7 @@ fn line_for(
   GiftLine {
     gift,
     outcome,
+    ranked_in: gift.class,
     due,
     reduction: due - paid,
     is_in_kind: gift.subject is :item(_) and outcome is :stands(_) and paid == due,

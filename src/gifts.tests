@@ -59,10 +59,20 @@ test "a gift of an item that's gone fails, unless the rules give cash instead" {
   failed = lines(500, [item("rack", "Friend")])[0]
   expect failed.outcome == :item_gone and failed.due == 0 and failed.payout.portions.is_empty()
 
-  replaced = lines(500, [item("rack", "Friend")], :cash_instead)[0]
+  replaced = lines(500, [item("rack", "Friend")], :cash_instead(:own_class))[0]
   expect replaced.outcome is :cash_for_item(_) and not replaced.is_in_kind
   expect receipts(replaced.payout.portions) == "Friend 40.00"
-  expect lines(500, [item("rack", "Late friend")], :cash_instead)[0].outcome == :lapsed
+  expect lines(500, [item("rack", "Late friend")], :cash_instead(:own_class))[0].outcome == :lapsed
+}
+
+test "a gone item that nobody can take never becomes cash, so it keeps its own class" {
+  line = lines(500, [item("rack", "Late friend")], :cash_instead(:in_class("cash")))[0]
+  expect line.outcome == :lapsed and line.ranked_in == "item"
+}
+
+test "a gift's own class is checked even if its cash ranks in another" {
+  gift = Gift { ..item("rack", "Friend"), class: "itme" }
+  expect lines(500, [gift], :cash_instead(:in_class("cash"))) fails :unknown_class("itme")
 }
 
 test "an item that's gone fails as gone, even if its beneficiary also died" {

@@ -25,5 +25,11 @@ pub data Rules {
 // What becomes of a gift of an item that's gone.
 pub type GoneItems =
   | gift_fails
-  // It becomes a gift of the item's listed value, in the same class.
-  | cash_instead
+  // It becomes a gift of the item's listed value.
+  | cash_instead(CashRank)
+
+// Where the cash that replaces an item ranks among the gifts.
+pub type CashRank =
+  | own_class
+  // One of the rules' `gift_order`.
+  | in_class(Text)

@@ -2,11 +2,12 @@
 
 import /estate { Estate, distribute }
 import /src/assets { Asset }
+import /src/debts { Debt }
 import /src/examples { alive, dead, receipts, to, usual_rules }
 import /src/gifts { Gift }
 import /src/money { Amount }
 import /src/remainder { Share }
-import /src/rules { Rules }
+import /src/rules { CashRank, Rules }
 import /src/succession { Destination }
 
 // Morgan leaves savings and no will. Stevie is the child of Morgan's late spouse, Pat.
@@ -87,4 +88,58 @@ test "a name in the heirs' rule is checked even if no heir is needed" {
   case = Estate { ..savings_of(100), remainder: [share(to("Ann"))] }
   rules = Rules { ..usual_rules(), heirs_anti_lapse: :descendants_of(["Morgen"]) }
   expect received(case, rules) fails :unknown_person("Morgen")
+}
+
+// Sam's rack is still there, and Tom's oscilloscope is gone.
+fn equipment_and(savings: Amount) -> Estate {
+  var case = savings_of(savings)
+  case.assets.push(Asset { name: "rack", value: 3000 })
+  case.assets.push(Asset { name: "oscilloscope", value: 5000, is_gone: true })
+  case.gifts = [
+    Gift { label: "", subject: :item("rack"), class: "equipment", destination: to("Sam") },
+    Gift { label: "", subject: :item("oscilloscope"), class: "equipment", destination: to("Tom") },
+    Gift { label: "", subject: :cash(3000), class: "cash", destination: to("Fund") },
+  ]
+
+  case
+}
+
+fn replacing(rank: CashRank, gift_order: List<Text> = ["equipment", "cash"]) -> Rules {
+  Rules { ..usual_rules(), gift_order, gone_items: :cash_instead(rank) }
+}
+
+test "replacement cash that ranks with the cash gifts spares the equipment" {
+  case = equipment_and(1000)
+  result = distribute(case, replacing(:in_class("cash")))
+  expect receipts(result.beneficiaries) == "Sam 3000.00, Tom 625.00, Fund 375.00"
+  expect result.gifts[0].is_in_kind
+  expect result.gifts.map(line => line.ranked_in) == ["equipment", "cash", "cash"]
+  expect result.gifts.map(line => line.gift) == case.gifts
+}
+
+test "replacement cash in the gift's own class is reduced with the equipment" {
+  result = distribute(equipment_and(1000), replacing(:own_class))
+  expect receipts(result.beneficiaries) == "Sam 1500.00, Tom 2500.00, Fund 0.00"
+  expect not result.gifts[0].is_in_kind and result.gifts[1].ranked_in == "equipment"
+}
+
+test "replacement cash in the last class is the first gift to be reduced" {
+  rules = replacing(:in_class("replacement"), ["equipment", "cash", "replacement"])
+  var case = equipment_and(5000)
+  debt_free = distribute(case, rules)
+  expect receipts(debt_free.beneficiaries) == "Sam 3000.00, Tom 2000.00, Fund 3000.00"
+  expect debt_free.gifts[0].is_in_kind
+
+  case.debts.push(Debt { creditor: "Bank", class: "ordinary", amount: 6000 })
+  indebted = distribute(case, rules)
+  expect receipts(indebted.beneficiaries) == "Sam 2000.00, Tom 0.00, Fund 0.00"
+  expect not indebted.gifts[0].is_in_kind
+}
+
+test "the class of replacement cash is checked even if nothing is gone" {
+  var case = equipment_and(1000)
+  case.assets[2].is_gone = false
+  rules = replacing(:in_class("legacies"))
+  expect received(case, rules) fails :unknown_class("legacies")
+  expect received(savings_of(0), rules) fails :unknown_class("legacies")
 }

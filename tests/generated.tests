@@ -11,7 +11,7 @@ import /src/gifts { Gift }
 import /src/money { Amount, Money }
 import /src/payout { Portion }
 import /src/remainder { FailedShares, Share }
-import /src/rules { GoneItems, Rules }
+import /src/rules { Rules }
 import /src/succession { AntiLapse, Destination, Taker }
 
 const people_count = 8
@@ -116,7 +116,7 @@ fn some_rules(edit rng: Rng) -> Rules {
   Rules {
     debt_order,
     gift_order,
-    gone_items: GoneItems.all[rng.below(2)],
+    gone_items: if rng.below(2) == 0 { :gift_fails } else { :cash_instead(:own_class) },
     anti_lapse: some_anti_lapse(edit rng),
     branching: Branching.all[rng.below(2)],
     failed_shares: FailedShares.all[rng.below(2)],

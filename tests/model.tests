@@ -76,6 +76,7 @@ fn unpaid_line(gift: Gift, estate: Estate, rules: Rules) -> GiftLine {
   lapsed = GiftLine {
     gift,
     outcome: :lapsed,
+    ranked_in: gift.class,
     due: 0,
     reduction: 0,
     is_in_kind: false,
