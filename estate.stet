@@ -8,6 +8,7 @@ import ./src/kinship
 import ./src/law { Law }
 import ./src/money { Amount, Money }
 import ./src/payout { Payout, Portion }
+import ./src/priority
 import ./src/problem { Problem }
 import ./src/remainder { Remainder, Share, ShareLine }
 import ./src/rules { Rules }
@@ -67,12 +68,23 @@ export fn distribute(estate: Estate, rules: Rules) -> Distribution fails Problem
     debts.are_settled(result.debts, estate.debts, rules.debt_order)
   }
 
-  claim if succeeds {
-    gifts.are_settled(result.gifts, estate.gifts, rules.gift_order)
-  }
+  claim if succeeds { gifts.are_settled(result.gifts, estate.gifts, rules) }
 
   claim if succeeds and result.gifts.any(line => line.reduction > 0) {
     result.remainder.amount == 0
+  }
+
+  // Nobody's gift is cut to pay for a gone item whose cash the adviser ranked below it.
+  claim if succeeds and rules.gone_items is :cash_instead(:in_class(class)) {
+    every line in result.gifts {
+      if line.outcome is :stands(_)
+          and line.reduction > 0
+          and priority.outranks(line.gift.class, class, rules.gift_order) {
+        every other in result.gifts {
+          if other.outcome is :cash_for_item(_) { other.payout.amount == 0 }
+        }
+      }
+    }
   }
 
   // **A family's share stays whole.**

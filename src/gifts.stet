@@ -62,7 +62,7 @@ pub fn pay(
 ) -> List<GiftLine> fails Problem {
   proved require assets.all_distinct(asset => asset.name)
   claim never panics
-  claim if succeeds { are_settled(result, gifts, rules.gift_order) }
+  claim if succeeds { are_settled(result, gifts, rules) }
   claim if succeeds {
     total_paid(result) == min(fund, result.sum(line => line.due))
   }
@@ -127,27 +127,36 @@ pub fn pay(
 
 pub spec fn total_paid(lines: [GiftLine]) -> money.Money { lines.sum(line => line.payout.amount) }
 
-// Whether there's a line for each gift, a class is reduced only once those below it are exhausted,
-// and the gifts of one class are reduced in proportion.
-pub spec fn are_settled(lines: [GiftLine], gifts: [Gift], order: [Text]) -> Bool {
+// Whether there's a line for each gift, in the class that the rules give it, a class is reduced
+// only once those below it are exhausted, and the gifts of one class are reduced in proportion.
+pub spec fn are_settled(lines: [GiftLine], gifts: [Gift], rules: Rules) -> Bool {
   lines.size == gifts.size
     and every at, line in lines {
       line.gift == gifts[at] and line.payout.amount + line.reduction == line.due
     }
+    and every line in lines { line.is_ranked_by(rules.gone_items) }
     and every line in lines {
       every other in lines {
-        if line.reduction > 0 and priority.outranks(line.gift.class, other.gift.class, order) {
+        if line.reduction > 0
+            and priority.outranks(line.ranked_in, other.ranked_in, rules.gift_order) {
           other.payout.amount == 0
         }
       }
     }
     and every line in lines {
       every other in lines {
-        if line.gift.class == other.gift.class {
+        if line.ranked_in == other.ranked_in {
           money.is_no_better_paid(line.payout.amount, line.due, other.payout.amount, other.due)
         }
       }
     }
+}
+
+spec fn GiftLine.is_ranked_by(self, gone_items: GoneItems) -> Bool {
+  match (@outcome, gone_items) {
+    (:cash_for_item(_), :cash_instead(:in_class(class))) => @ranked_in == class
+    else => @ranked_in == @gift.class
+  }
 }
 
 // Whether `due` is the gift's full value, or nothing if it failed, and `outcome` says that its item
@@ -218,7 +227,8 @@ pub spec fn have_mistake(
   match problem {
     :class_listed_twice(class) => names.is_repeated(class, rules.gift_order)
     :unknown_class(class) => not rules.gift_order.has(class)
-      and any gift in gifts { gift.class == class }
+      and (rules.gone_items == :cash_instead(:in_class(class))
+        or any gift in gifts { gift.class == class })
     :item_given_twice(name) => is_given_twice(name, gifts)
     :unknown_asset(_) | :unknown_person(_) => any gift in gifts {
       gift.has_unknown_name(assets, law, problem)

@@ -116,7 +116,11 @@ fn some_rules(edit rng: Rng) -> Rules {
   Rules {
     debt_order,
     gift_order,
-    gone_items: if rng.below(2) == 0 { :gift_fails } else { :cash_instead(:own_class) },
+    gone_items: match rng.below(3) {
+      0 => :gift_fails
+      1 => :cash_instead(:own_class)
+      else => :cash_instead(:in_class(classes[rng.below(3)]))
+    },
     anti_lapse: some_anti_lapse(edit rng),
     branching: Branching.all[rng.below(2)],
     failed_shares: FailedShares.all[rng.below(2)],

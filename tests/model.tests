@@ -4,7 +4,7 @@
 import /estate { Distribution, Estate }
 import /src/debts { DebtLine }
 import /src/family { Person }
-import /src/gifts { Gift, GiftLine, Outcome }
+import /src/gifts { Gift, GiftLine }
 import /src/money { Amount, Money }
 import /src/payout { Descent, Payout, Portion }
 import /src/problem { Problem }
@@ -59,7 +59,7 @@ fn pay_debts(edit left: Int, estate: Estate, rules: Rules) -> List<DebtLine> {
 
 fn pay_gifts(edit left: Int, estate: Estate, rules: Rules) -> List<GiftLine> {
   var lines = estate.gifts.map(gift => unpaid_line(gift, estate, rules))
-  due = lines.map(line => (line.gift.class, line.due.units))
+  due = lines.map(line => (line.ranked_in, line.due.units))
   for at, cents in pay_in_order(edit left, due, rules.gift_order) {
     edit line = lines[at]
     line.reduction = amount_of(line.due.units - cents)
@@ -96,8 +96,13 @@ fn unpaid_line(gift: Gift, estate: Estate, rules: Rules) -> GiftLine {
       }
 
       route = found else return lapsed
-      outcome: Outcome = if asset.is_gone { :cash_for_item(route) } else { :stands(route) }
-      GiftLine { ..lapsed, outcome, due: asset.value, is_in_kind: not asset.is_gone }
+      if not asset.is_gone {
+        return GiftLine { ..lapsed, outcome: :stands(route), due: asset.value, is_in_kind: true }
+      }
+
+      var line = GiftLine { ..lapsed, outcome: :cash_for_item(route), due: asset.value }
+      if rules.gone_items is :cash_instead(:in_class(class)) { line.ranked_in = class }
+      line
     }
   }
 }
