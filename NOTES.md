@@ -7,12 +7,12 @@ None.
 1. **Every cent is accounted for.** Debts paid and gifts distributed equal the estate's value.
 2. **Creditors come first.** Nobody inherits anything of value while a debt is unpaid.
 3. **A protected gift is cut last.** A class of gift is reduced only after the remainder and the
-   classes below it are exhausted.
+   classes below it are exhausted. Replacement cash counts in the class that the adviser chose.
 4. **A family's share stays whole.** Where a share passes to descendants, their portions add up to
    exactly that share.
 5. **Nothing goes to someone who died first,** and nobody is given a negative amount.
 6. **Equals lose equally.** Debts or gifts of one class are cut in proportion, to the cent, and
-   none is paid more than its amount.
+   none is paid more than its amount. Here too, replacement cash counts in the chosen class.
 7. **Nothing goes to a stranger.** A gift or a share is paid only to someone that its clause names,
    or to their descendants, and doesn't lapse while one of its choices can take.
 8. **A sound case is accepted.** A case is refused only for a mistake that it really has, or because
@@ -22,8 +22,9 @@ None.
 
 ## Other rules
 - The adviser chooses the order of debts, the order of gifts, an anti-lapse rule for the will and
-  another for the heirs at law, what a gone item gives, where branches start, and where a failed
-  share of the remainder goes. None has a default, since each is a legal judgment.
+  another for the heirs at law, what a gone item gives and where any replacement cash ranks, where
+  branches start, and where a failed share of the remainder goes. None has a default, since each is
+  a legal judgment.
 - Money that nobody can take is refused. If some is left and neither the will nor the heirs at law
   have a living taker, the refusal gives the amount. There's no "unclaimed" total.
 - A debt isn't tied to an item. To leave a loan with an item, the adviser lists the item at its net
@@ -32,8 +33,11 @@ None.
   gift that fails, or in a substitute or a rule that isn't needed.
 - A case that has several mistakes is refused for one of them.
 - An item can be given only once. To leave one to two friends, list each half as an asset.
-- An item that's gone fails as gone, even if its beneficiary also died. Cash that replaces one stays
-  in the gift's class.
+- Unless the rules give cash for it, an item that's gone fails as gone, even if its beneficiary also
+  died.
+- Cash that replaces a gone item ranks in the gift's own class, or in one class that the adviser
+  names. That class is checked even if nothing is gone. If nobody can take the gift, it lapses and
+  never becomes cash, so its working gives its own class.
 - The order of classes alone decides what's reduced. So if a cash gift ranks with or above an item,
   the item may be reduced to pay it, even with no debts.
 - An item that's listed at 0.00 is handed over even while debts are unpaid, as it costs the

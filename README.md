@@ -9,7 +9,8 @@ You pass in the assets, the debts, a family tree, the will's gifts and the rules
 1. It pays the debts, class by class.
 2. It redirects a gift whose beneficiary died first: to a substitute that the will names, or else to
    their descendants if the rules say so (anti-lapse), or else back into the estate. A gift of an
-   item that's gone fails or becomes cash.
+   item that's gone fails or becomes cash, which ranks in the gift's own class or in one that you
+   name, as in `GoneItems::CashInstead(CashRank::InClass("cash".into()))`.
 3. It reduces the gifts that stand, if it must, starting with the least protected class.
 4. It divides the remainder by the will's shares, and a family's share by branch. What the will
    doesn't dispose of goes to the heirs at law that you name, who have an anti-lapse rule of their

@@ -118,11 +118,26 @@ pub fn pay(
   // This refuses amounts whose sum would overflow in `priority.pay`.
   _ = money.total(entitlements.map(entitlement => entitlement.due))
 
-  ranks = gifts.map(gift => priority.rank_of(gift.class, rules.gift_order))
+  // Every class is checked, even one that nothing ends up ranking in.
+  own_ranks = gifts.map(gift => priority.rank_of(gift.class, rules.gift_order))
+  cash_rank = replacement_rank(rules)
+  ranks = List.filled_by(gifts.size, at => match (entitlements[at].outcome, cash_rank) {
+    (:cash_for_item(_), some(rank)) => rank
+    else => own_ranks[at]
+  })
+
   demands =
     List.filled_by(gifts.size, at => Demand { rank: ranks[at], amount: entitlements[at].due })
   payments = priority.pay(fund, demands)
-  List.filled_by(gifts.size, at => line_for(gifts[at], entitlements[at], payments[at], succession))
+  List.filled_by(gifts.size, at => {
+    line_for(gifts[at], entitlements[at], rules.gift_order[ranks[at]], payments[at], succession)
+  })
+}
+
+// Returns none unless the rules name a class for the cash that replaces a gone item.
+fn replacement_rank(rules: Rules) -> Size? fails Problem {
+  :cash_instead(:in_class(class)) = rules.gone_items else return none
+  priority.rank_of(class, rules.gift_order)
 }
 
 pub spec fn total_paid(lines: [GiftLine]) -> money.Money { lines.sum(line => line.payout.amount) }
@@ -413,6 +428,7 @@ fn assess(
 fn line_for(
   gift: Gift,
   entitlement: Entitlement,
+  ranked_in: Text,
   paid: Amount,
   succession: Succession,
 ) -> GiftLine {
@@ -427,7 +443,7 @@ fn line_for(
   GiftLine {
     gift,
     outcome,
-    ranked_in: gift.class,
+    ranked_in,
     due,
     reduction: due - paid,
     is_in_kind: gift.subject is :item(_) and outcome is :stands(_) and paid == due,
