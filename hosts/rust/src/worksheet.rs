@@ -52,6 +52,9 @@ fn gift(out: &mut Formatter, line: &GiftLine) -> fmt::Result {
         Outcome::Lapsed => "lapses".into(),
     };
     row(out, 1, &format!("{}: {subject} {outcome}", line.gift.label), line.payout.amount)?;
+    if let Outcome::CashForItem(_) = line.outcome {
+        writeln!(out, "    ranked in {}", line.ranked_in)?;
+    }
     if line.is_in_kind {
         writeln!(out, "    handed over in kind")?;
     }

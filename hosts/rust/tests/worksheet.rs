@@ -1,6 +1,8 @@
+use adviser::{sample, worksheet::Worksheet};
 use std::ffi::OsStr;
 use std::os::unix::ffi::OsStrExt;
 use std::process::{Command, Output};
+use stet_estate::{distribute, CashRank, GoneItems, Rules};
 
 fn adviser(arguments: &[impl AsRef<OsStr>]) -> Output {
     Command::new(env!("CARGO_BIN_EXE_adviser")).args(arguments).output().unwrap()
@@ -30,6 +32,19 @@ fn an_insolvent_estate_shows_what_is_unpaid() {
     let text = printed(&["70000"]);
     assert!(text.contains("4906.29\n    1293.70 is unpaid\n"));
     assert!(!text.contains("handed over in kind"));
+}
+
+#[test]
+fn the_worksheet_names_the_class_of_replacement_cash() {
+    for (rank, class) in
+        [(CashRank::OwnClass, "equipment"), (CashRank::InClass("cash".into()), "cash")]
+    {
+        let rules = Rules { gone_items: GoneItems::CashInstead(rank), ..sample::rules() };
+        let text = Worksheet(&distribute(&sample::estate(), &rules).unwrap()).to_string();
+        let lines = format!("is gone, so cash to Priya       1500.00\n    ranked in {class}\n");
+        assert!(text.contains(&lines), "{text}");
+        assert_eq!(text.matches("ranked in").count(), 1);
+    }
 }
 
 #[test]
