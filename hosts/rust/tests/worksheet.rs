@@ -1,7 +1,8 @@
 use adviser::{sample, worksheet::Worksheet};
 use std::ffi::OsStr;
+use std::io::{self, Write};
 use std::os::unix::ffi::OsStrExt;
-use std::process::{Command, Output};
+use std::process::{Command, Output, Stdio};
 use stet_estate::{distribute, CashRank, GoneItems, Rules};
 
 fn adviser(arguments: &[impl AsRef<OsStr>]) -> Output {
@@ -78,4 +79,27 @@ fn a_worksheet_is_printed_just_when_all_that_was_typed_is_one_amount() {
             assert_eq!(output.stdout.is_empty(), !is_amount, "{arguments:?}");
         }
     }
+}
+
+fn closed_pipe() -> Stdio {
+    let (reader, mut writer) = io::pipe().unwrap();
+    drop(reader);
+    // A program that another test is starting may hold a copy of the reader for a moment.
+    while writer.write_all(b".").is_ok() {}
+    writer.into()
+}
+
+fn adviser_writing_to(out: Stdio, errors: Stdio, arguments: &[&str]) -> Output {
+    let mut command = Command::new(env!("CARGO_BIN_EXE_adviser"));
+    command.args(arguments).stdout(out).stderr(errors).output().unwrap()
+}
+
+#[test]
+fn a_closed_pipe_is_reported_in_one_line() {
+    let output = adviser_writing_to(closed_pipe(), Stdio::piped(), &[]);
+    assert_eq!(output.status.code(), Some(1));
+    assert_eq!(
+        String::from_utf8(output.stderr).unwrap(),
+        "adviser: can't write the worksheet: Broken pipe (os error 32)\n"
+    );
 }
