@@ -103,3 +103,30 @@ fn a_closed_pipe_is_reported_in_one_line() {
         "adviser: can't write the worksheet: Broken pipe (os error 32)\n"
     );
 }
+
+#[test]
+fn the_caller_never_panics_whichever_of_its_outputs_is_broken() {
+    let outputs: &[(&str, fn() -> Stdio)] = &[
+        ("works", Stdio::piped),
+        ("closed pipe", closed_pipe),
+        #[cfg(target_os = "linux")]
+        ("full disk", || std::fs::File::options().write(true).open("/dev/full").unwrap().into()),
+    ];
+
+    for &(out_name, out) in outputs {
+        for &(errors_name, errors) in outputs {
+            for (arguments, is_valid) in
+                [(&[][..], true), (&["41000"], true), (&["lots"], false), (&["-1"], false)]
+            {
+                let case = format!("{arguments:?}, output: {out_name}, errors: {errors_name}");
+                let succeeds = is_valid && out_name == "works";
+                let output = adviser_writing_to(out(), errors(), arguments);
+                assert_eq!(output.status.code(), Some(if succeeds { 0 } else { 1 }), "{case}");
+
+                let has_reason = !succeeds && errors_name == "works";
+                let lines = String::from_utf8(output.stderr).unwrap().lines().count();
+                assert_eq!(lines, usize::from(has_reason), "{case}");
+            }
+        }
+    }
+}
