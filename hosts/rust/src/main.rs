@@ -1,6 +1,7 @@
 //! Prints the worksheet for the sample estate. An argument adds a late debt of that amount.
 
 use adviser::{sample, worksheet::Worksheet};
+use std::io::{self, Write};
 use std::{env, error::Error, process::ExitCode};
 use stet_estate::{distribute, Debt};
 
@@ -8,7 +9,8 @@ fn main() -> ExitCode {
     match run() {
         Ok(()) => ExitCode::SUCCESS,
         Err(error) => {
-            eprintln!("adviser: {error}");
+            // If standard error is broken too, the exit code is all that's left to report with.
+            let _ = writeln!(io::stderr(), "adviser: {error}");
             ExitCode::FAILURE
         }
     }
@@ -27,6 +29,9 @@ fn run() -> Result<(), Box<dyn Error>> {
         _ => return Err("give one amount with no spaces, such as 41000.00".into()),
     }
 
-    print!("{}", Worksheet(&distribute(&estate, &sample::rules())?));
-    Ok(())
+    let result = distribute(&estate, &sample::rules())?;
+    let mut out = io::stdout().lock();
+    write!(out, "{}", Worksheet(&result))
+        .and_then(|()| out.flush())
+        .map_err(|error| format!("can't write the worksheet: {error}").into())
 }
