@@ -219,10 +219,16 @@ export fn distribute(estate: Estate, rules: Rules) -> Distribution fails Problem
     law.routes_lead_to_no_stranger(line.gift.destination, line.outcome.route(), line.payout)
   }
 
-  prove every line in divided.shares + divided.heirs_at_law {
+  prove every line in divided.shares {
     law.has_no_stranger(line.share.destination, line.payout)
   } by {
     law.routes_lead_to_no_stranger(line.share.destination, line.route, line.payout)
+  }
+
+  prove every line in divided.heirs_at_law {
+    law.has_no_stranger(line.share.destination, line.payout)
+  } by {
+    heirs_law.routes_lead_to_no_stranger(line.share.destination, line.route, line.payout)
   }
 
   Distribution {
