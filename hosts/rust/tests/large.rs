@@ -1,7 +1,10 @@
 //! Estates far larger than any real one, in the shapes that cost the library most.
 
 use adviser::sample::{self, alive, asset, cash, dead, debt, item, money, share, to};
-use stet_estate::{distribute, Branching, Distribution, Estate, Money, Person, Rules};
+use stet_estate::{
+    distribute, AntiLapse, Asset, Branching, CashRank, Distribution, Estate, GoneItems, Money,
+    Person, Rules,
+};
 
 const MANY: usize = 100_000;
 
@@ -40,6 +43,27 @@ fn many_assets_debts_and_gifts() {
     let result = distributed(&estate, &sample::rules());
     assert_eq!(result.remainder.amount, money("0"));
     assert_eq!(result.gifts.iter().filter(|line| line.is_in_kind).count(), MANY + 2);
+}
+
+#[test]
+fn many_gone_items_and_heirs_at_law() {
+    let mut estate = sample::estate();
+    let mut rules = Rules {
+        gone_items: GoneItems::CashInstead(CashRank::InClass("cash".into())),
+        anti_lapse: AntiLapse::Nobody,
+        heirs_anti_lapse: AntiLapse::Everyone,
+        ..sample::rules()
+    };
+    for number in 0..MANY {
+        let name = number.to_string();
+        estate.assets.push(Asset { is_gone: true, ..asset(&name, "10.00") });
+        estate.gifts.push(item(&name, &name, to("Sam")));
+        rules.heirs_at_law.push(share(&name, 1, to("Bob")));
+    }
+
+    let result = distributed(&estate, &rules);
+    assert_eq!(result.gifts.iter().filter(|line| line.is_in_kind).count(), 2);
+    assert!(result.remainder.heirs_at_law.iter().all(|line| line.route.is_some()));
 }
 
 #[test]
