@@ -95,15 +95,20 @@ These hold for every distribution that `distribute` returns:
   the sum of that person's portions.
 - While any debt is unpaid, every beneficiary's total is zero. A class of debt gets nothing while an
   earlier one is short.
+- Each gift ranks in its own class, unless it became cash for a gone item and the rules name a class
+  for that. Its working keeps the gift as given, and says where it ranked. The next two rules go by
+  that class.
 - A gift is reduced only when the remainder and every class below it get nothing.
 - Debts or gifts of one class are paid in proportion, give or take a cent each, and none is overpaid.
 - Where a gift or a share passes to descendants, their portions add up to exactly what it pays. Each
   step down the tree splits its amount into branches that are equal to within a cent.
 - Only survivors receive anything.
 - Each gift and share has the taker that the will and the rules give it: the first choice, or else
-  the first substitute who can take, or else descendants by anti-lapse. Nobody is paid from a clause
-  unless it names them or an ancestor of theirs, and a gift never lapses while one of its choices
-  can take.
+  the first substitute who can take, or else descendants by anti-lapse. That goes by the heirs' rule
+  for an heir at law, and by the will's rule otherwise. Nobody is paid from a clause unless it names
+  them or an ancestor of theirs, and a gift never lapses while one of its choices can take.
+- Change only the will's anti-lapse rule, and if the case is still accepted, each heir at law's
+  share has the same taker. Change only the heirs' rule, and so does each gift and share in the will.
 - A gift stands, lapses, fails as gone or becomes cash just as the rules say. One that doesn't fail
   is due at its full value. An item is handed over in kind just when it stands and isn't reduced.
 - A family's portions are where its descents end. The first descent divides the whole payout, each
@@ -144,7 +149,7 @@ call ends, or that it has enough memory.
   on generated ones of eight.
 - That the searches of the tree don't panic, and that a call ends. Those are tried on the largest
   amounts, on families 100,000 wide or deep, and on 200,000 gifts, which take about two seconds.
-- The wording of each refusal, and the Rust caller.
+- The wording of each refusal, and the Rust caller, including on a closed pipe or a full disk.
 
 Every field of the distribution is also compared with a plain model, on generated estates.
 
