@@ -61,5 +61,5 @@ None.
   needed. Nobody is listed for a gift or a share that fails.
 - Amounts are in one currency with two decimal places. The assets, the debts and the gifts that stand
   may each add up to 2^63 - 1 cents.
-- If the caller can't write the worksheet, it gives the reason in one line on standard error, and
-  exits with 1. It exits with 1 even if it can't write that line.
+- If writing the worksheet fails, as on a full disk or a closed pipe, the caller gives the reason in
+  one line on standard error, and exits with 1. It exits with 1 even if it can't write that line.
