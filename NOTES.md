@@ -5,6 +5,7 @@ None.
 
 ## Rules that must always hold
 1. **Every cent is accounted for.** Debts paid and gifts distributed equal the estate's value.
+   A debt's covered part counts as paid, even where a beneficiary takes the loan on.
 2. **Creditors come first.** Nobody inherits anything of value while a debt is unpaid.
 3. **A protected gift is cut last.** A class of gift is reduced only after the remainder and the
    classes below it are exhausted. Replacement cash counts in the class that the adviser chose.
@@ -12,23 +13,42 @@ None.
    exactly that share.
 5. **Nothing goes to someone who died first,** and nobody is given a negative amount.
 6. **Equals lose equally.** Debts or gifts of one class are cut in proportion, to the cent, and
-   none is paid more than its amount. Here too, replacement cash counts in the chosen class.
+   none is paid more than its amount. Here too, replacement cash counts in the chosen class. A debt
+   counts by its uncovered part, and an item by its net value, before any loan is cleared.
 7. **Nothing goes to a stranger.** A gift or a share is paid only to someone that its clause names,
    or to their descendants, and doesn't lapse while one of its choices can take.
 8. **A sound case is accepted.** A case is refused only for a mistake that it really has, or because
    money is left that nobody can take.
 9. **Each anti-lapse rule keeps to its own side.** The will's rule never decides who takes an heir
    at law's share, and the heirs' rule never decides who takes under the will.
+10. **A lender keeps its security.** It always gets its covered part, and no asset covers more than
+    it's worth.
+11. **Clearing costs only the remainder.** Clearing a loan never changes what a creditor is paid, or
+    how much any gift is reduced. No gift of an item pays more than the item's value.
 
 ## Other rules
 - The adviser chooses the order of debts, the order of gifts, an anti-lapse rule for the will and
   another for the heirs at law, what a gone item gives and where any replacement cash ranks, where
-  branches start, and where a failed share of the remainder goes. None has a default, since each is
-  a legal judgment.
-- Money that nobody can take is refused. If some is left and neither the will nor the heirs at law
-  have a living taker, the refusal gives the amount. There's no "unclaimed" total.
-- A debt isn't tied to an item. To leave a loan with an item, the adviser lists the item at its net
-  value and leaves the debt out.
+  branches start, where a failed share of the remainder goes, and whether items pass with their
+  loans or the estate clears them. None has a default, since each is a legal judgment.
+- Money that nobody can take is refused. If some is left after clearing, and neither the will nor
+  the heirs at law have a living taker, the refusal gives the amount. There's no "unclaimed" total.
+- A debt may name one asset as its security. An unlisted one is refused, even for a debt of 0.00.
+- Debts on one asset use up its value in the order that they're listed, whatever their classes. A
+  debt's covered part is its amount, or what the earlier ones leave if that's less. An asset that's
+  gone covers nothing.
+- Covered parts are paid ahead of every class, and the rest of a debt ranks in its own class. The
+  estate's value counts each asset in full.
+- An item's loans are the covered parts secured on it, and its net value is its value less those. A
+  gift of it that stands is due at its net value. If nobody takes it, that stays in the estate.
+- A gift may say for itself whether its loans pass with it or are cleared, which overrides the rule.
+  That makes no difference to a gift without loans.
+- Clearing uses only what's left after every debt and every gift's due, and comes before the
+  remainder. If that's too little, the gifts to be cleared share it in proportion to their loans,
+  whatever their classes. What's cleared is added to what the gift pays, and a family divides that
+  sum once.
+- A loan left uncleared isn't a reduction. The takers of an item in kind take it on, and the working
+  gives one figure for all of them. Nobody takes on anything from a gift that's reduced or fails.
 - Names match exactly, including case and spaces. Every name and class is checked, even one in a
   gift that fails, or in a substitute or a rule that isn't needed.
 - A case that has several mistakes is refused for one of them.
@@ -40,7 +60,7 @@ None.
   never becomes cash, so its working gives its own class.
 - The order of classes alone decides what's reduced. So if a cash gift ranks with or above an item,
   the item may be reduced to pay it, even with no debts.
-- An item that's listed at 0.00 is handed over even while debts are unpaid, as it costs the
+- An item whose net value is 0.00 is handed over even while debts are unpaid, as it costs the
   creditors nothing.
 - Anti-lapse is tried for the first choice, and then for each substitute, once none of them can take.
   The will's rule governs its gifts and its shares of the remainder, and the heirs' rule governs the
@@ -60,6 +80,8 @@ None.
 - Someone whose gift or share comes to 0.00 is still listed, and so is an heir at law who isn't
   needed. Nobody is listed for a gift or a share that fails.
 - Amounts are in one currency with two decimal places. The assets, the debts and the gifts that stand
-  may each add up to 2^63 - 1 cents.
+  may each add up to 2^63 - 1 cents. A gift of an item counts toward that at its net value.
+- The printed worksheet shows a secured debt's asset and covered part, even if that's 0.00. It shows
+  what a gift has cleared, and what its takers take on, only where the amount isn't 0.00.
 - If writing the worksheet fails, as on a full disk or a closed pipe, the caller gives the reason in
   one line on standard error, and exits with 1. It exits with 1 even if it can't write that line.
