@@ -48,7 +48,7 @@ fn main() -> Result<(), Box<dyn std::error::Error>> {
     };
     let estate = Estate {
         assets: vec![Asset::with_defaults("savings".into(), "1000.00".parse()?)],
-        debts: vec![Debt { creditor: "Bank".into(), class: "ordinary".into(), amount: "300.00".parse()? }],
+        debts: vec![Debt::with_defaults("Bank".into(), "ordinary".into(), "300.00".parse()?)],
         people: vec![
             person("Morgan", false, &[]),
             person("Ann", true, &["Morgan"]),

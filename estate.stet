@@ -194,7 +194,7 @@ export fn distribute(estate: Estate, rules: Rules) -> Distribution fails Problem
   succession = Succession.new(tree, rules.anti_lapse, rules.branching)
   heirs_succession = Succession.new(tree, rules.heirs_anti_lapse, rules.branching)
 
-  debt_lines = debts.pay(estate_value, estate.debts, rules.debt_order)
+  debt_lines = debts.pay(estate_value, estate.debts, estate.assets, rules.debt_order)
   prove every at in 0..=debt_lines.size { debt_lines[..at].sum(line => line.paid) <= estate_value }
   debts_paid = debt_lines.sum(line => line.paid)
 

@@ -12,6 +12,11 @@ pub data Asset {
   is_gone: Bool = false,
 }
 
+// What it adds to the estate, which is also the most that it can cover as a security.
+pub fn Asset.worth(self) -> Amount {
+  if @is_gone { 0 } else { @value }
+}
+
 pub fn estate_value(assets: [Asset]) -> Amount fails Problem {
   claim never panics
   claim if succeeds {
@@ -29,7 +34,7 @@ pub fn estate_value(assets: [Asset]) -> Amount fails Problem {
     fail :asset_listed_twice(name)
   }
 
-  money.total(assets.map(asset => if asset.is_gone { 0 } else { asset.value }))
+  money.total(assets.map(asset => asset.worth()))
 }
 
 // Whether `problem` is true of the assets.

@@ -1,5 +1,6 @@
 // Pays the estate's creditors.
 
+import ./assets { Asset }
 import ./money { Amount }
 import ./names
 import ./priority { Demand }
@@ -7,13 +8,27 @@ import ./problem { Problem }
 
 // Something that the estate owes, including a tax or an expense. Its class is one of the rules'
 // `debt_order`.
-pub data Debt { creditor: Text, class: Text, amount: Amount }
+pub data Debt {
+  creditor: Text,
+  class: Text,
+  amount: Amount,
+  // The name of the asset that it's secured on.
+  security: Text? = none,
+}
 
 // How much of a debt the estate pays.
-pub data DebtLine { debt: Debt, paid: Amount, unpaid: Amount }
+pub data DebtLine {
+  debt: Debt,
+  // The part that its security covers. It counts in `paid`, even if a beneficiary takes it on.
+  covered: Amount,
+  paid: Amount,
+  unpaid: Amount,
+}
 
-// Returns a line for each debt. `order` lists the classes, with the first to be paid first.
-pub fn pay(fund: Amount, debts: [Debt], order: [Text]) -> List<DebtLine> fails Problem {
+// Returns a line for each debt. The covered parts are paid first, and then the rest by class, in
+// `order`. The fund includes the assets.
+pub fn pay(fund: Amount, debts: [Debt], assets: [Asset], order: [Text]) -> List<DebtLine>
+    fails Problem {
   claim never panics
   claim if succeeds { are_settled(result, debts, order) }
   claim if succeeds {
@@ -33,12 +48,35 @@ pub fn pay(fund: Amount, debts: [Debt], order: [Text]) -> List<DebtLine> fails P
 
   // This refuses amounts whose sum would overflow in `priority.pay`.
   _ = money.total(debts.map(debt => debt.amount))
-  demands =
-    debts.map(debt => Demand { rank: priority.rank_of(debt.class, order), amount: debt.amount })
-  payments = priority.pay(fund, demands)
-  List.filled_by(debts.size, at => {
-    DebtLine { debt: debts[at], paid: payments[at], unpaid: debts[at].amount - payments[at] }
+  ranks = debts.map(debt => priority.rank_of(debt.class, order))
+  covered = covered_parts(debts, assets)
+  demands = List.filled_by(debts.size, at => {
+    Demand { rank: ranks[at], amount: debts[at].amount - covered[at] }
   })
+
+  payments = priority.pay(fund - covered.sum(), demands)
+  List.filled_by(debts.size, at => {
+    paid = covered[at] + payments[at]
+    DebtLine { debt: debts[at], covered: covered[at], paid, unpaid: debts[at].amount - paid }
+  })
+}
+
+// The debts on one asset use up its value in the order that they're listed.
+fn covered_parts(debts: [Debt], assets: [Asset]) -> List<Amount> fails Problem {
+  var unused = Map.of(assets, asset => (asset.name, asset.worth())), parts = List<Amount>()
+  for debt in debts {
+    name = debt.security else {
+      parts.push(0)
+      continue
+    }
+
+    edit left = unused.get(name) else fail :unknown_asset(name)
+    part = min(debt.amount, left)
+    left -= part
+    parts.push(part)
+  }
+
+  parts
 }
 
 // Whether there's a line for each debt, a class is paid nothing while an earlier one is short, and

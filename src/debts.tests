@@ -9,19 +9,40 @@ test "an insolvent estate pays its classes in order, and the last in proportion"
     Debt { creditor: "Hosting", class: "ordinary", amount: 100 },
   ]
 
-  lines = pay(100, debts, order)
+  lines = pay(100, debts, [], order)
   expect lines.map(line => line.paid) == [15, 80, 5]
   expect lines.map(line => line.unpaid) == [285, 0, 95]
 }
 
 test "each class has to have one place in the order" {
   tax = Debt { creditor: "Revenue", class: "tax", amount: 1 }
-  expect pay(100, [tax], order) fails :unknown_class("tax")
-  expect pay(100, [tax], ["tax", "funeral", "tax"]) fails :class_listed_twice("tax")
+  expect pay(100, [tax], [], order) fails :unknown_class("tax")
+  expect pay(100, [tax], [], ["tax", "funeral", "tax"]) fails :class_listed_twice("tax")
 }
 
 test "debts that are too large to add up are refused" {
   loan = Debt { creditor: "Bank", class: "ordinary", amount: Money.units(Int.max_value()) }
-  expect pay(100, [loan], order)[0].paid == 100
-  expect pay(100, [loan, loan], order) fails :too_large
+  expect pay(100, [loan], [], order)[0].paid == 100
+  expect pay(100, [loan, loan], [], order) fails :too_large
+}
+
+const rack = Asset { name: "rack", value: 100 }
+
+fn on_rack(amount: Amount, class: Text = "ordinary") -> Debt {
+  Debt { creditor: "Bank", class, amount, security: "rack" }
+}
+
+test "debts use up their security in the order that they're listed, whatever their classes" {
+  lines = pay(100, [on_rack(70), on_rack(0), on_rack(70), on_rack(70, "funeral")], [rack], order)
+  expect lines.map(line => line.covered) == [70, 0, 30, 0]
+  expect lines.map(line => line.paid) == [70, 0, 30, 0]
+}
+
+test "an asset that's gone covers nothing" {
+  line = pay(10, [on_rack(70)], [Asset { ..rack, is_gone: true }], order)[0]
+  expect line.covered == 0 and line.paid == 10
+}
+
+test "a security has to be listed, even for a debt of nothing" {
+  expect pay(100, [on_rack(Amount(each(0, 1)))], [], order) fails :unknown_asset("rack")
 }

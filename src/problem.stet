@@ -8,7 +8,7 @@ pub type Problem =
   // The assets, the debts or the gifts add up to more than 2^63 - 1 cents.
   | too_large
   | asset_listed_twice(Text)
-  // A gift names an item that isn't among the assets. An item that's gone is listed too.
+  // A gift or a debt names an item that isn't among the assets. An item that's gone is listed too.
   | unknown_asset(Text)
   | item_given_twice(Text)
   | class_listed_twice(Text)

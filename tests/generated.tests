@@ -85,8 +85,11 @@ fn some_estate(edit rng: Rng, most_parents: Size) -> Estate {
     Asset { name: "{at}", value: some_amount(edit rng), is_gone: rng.below(4) == 0 }
   })
 
-  debts = List.filled_by(rng.below(4), _ => {
-    Debt { creditor: "", class: classes[rng.below(3)], amount: some_amount(edit rng) }
+  debts = List.filled_by(rng.below(4), _ => Debt {
+    creditor: "",
+    class: classes[rng.below(3)],
+    amount: some_amount(edit rng),
+    security: if rng.below(2) == 0 { "{rng.below(assets.size)}" } else { none },
   })
 
   gifts = List.filled_by(rng.below(6), at => Gift {

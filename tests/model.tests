@@ -47,11 +47,22 @@ pub fn distribute(estate: Estate, rules: Rules) -> Distribution fails Problem {
 fn amount_of(cents: Int) -> Amount { Money.units(cents) }
 
 fn pay_debts(edit left: Int, estate: Estate, rules: Rules) -> List<DebtLine> {
-  owed = estate.debts.map(debt => (debt.class, debt.amount.units))
-  var lines = List<DebtLine>()
+  var lines = estate.debts.map(debt => DebtLine { debt, covered: 0, paid: 0, unpaid: 0 })
+  for asset in estate.assets.filter(asset => not asset.is_gone) {
+    var value = asset.value.units
+    for edit line in lines {
+      if line.debt.security != asset.name { continue }
+      line.covered = amount_of(min(line.debt.amount.units, value))
+      value -= line.covered.units
+      left -= line.covered.units
+    }
+  }
+
+  owed = lines.map(line => (line.debt.class, line.debt.amount.units - line.covered.units))
   for at, cents in pay_in_order(edit left, owed, rules.debt_order) {
-    debt = estate.debts[at]
-    lines.push(DebtLine { debt, paid: amount_of(cents), unpaid: amount_of(owed[at].1 - cents) })
+    edit line = lines[at]
+    line.paid = amount_of(line.covered.units + cents)
+    line.unpaid = amount_of(owed[at].1 - cents)
   }
 
   lines

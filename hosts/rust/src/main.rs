@@ -25,6 +25,7 @@ fn run() -> Result<(), Box<dyn Error>> {
             creditor: "Late creditor".into(),
             class: "ordinary".into(),
             amount: amount.to_string_lossy().parse()?,
+            security: None,
         }),
         _ => return Err("give one amount with no spaces, such as 41000.00".into()),
     }

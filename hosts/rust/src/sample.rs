@@ -71,7 +71,7 @@ pub fn asset(name: &str, value: &str) -> Asset {
 }
 
 pub fn debt(creditor: &str, class: &str, amount: &str) -> Debt {
-    Debt { creditor: creditor.into(), class: class.into(), amount: money(amount) }
+    Debt::with_defaults(creditor.into(), class.into(), money(amount))
 }
 
 pub fn alive(name: &str, parents: &[&str]) -> Person {
