@@ -34,7 +34,8 @@ pub data Distribution {
   gifts: List<GiftLine>,
   gifts_paid: Amount,
   remainder: Remainder,
-  // What each beneficiary receives in all, with items counted at their value.
+  // What each beneficiary receives in all, with items counted at their value less the loans that
+  // pass with them.
   beneficiaries: List<Portion>,
 }
 
@@ -198,7 +199,8 @@ export fn distribute(estate: Estate, rules: Rules) -> Distribution fails Problem
   prove every at in 0..=debt_lines.size { debt_lines[..at].sum(line => line.paid) <= estate_value }
   debts_paid = debt_lines.sum(line => line.paid)
 
-  gift_lines = gifts.pay(estate_value - debts_paid, estate.gifts, estate.assets, rules, succession)
+  gift_lines =
+    gifts.pay(estate_value - debts_paid, estate.gifts, estate.assets, debt_lines, rules, succession)
   prove every at in 0..=gift_lines.size {
     gift_lines[..at].sum(line => line.payout.amount) <= estate_value
   }

@@ -79,6 +79,16 @@ fn covered_parts(debts: [Debt], assets: [Asset]) -> List<Amount> fails Problem {
   parts
 }
 
+// Adds up the covered parts on each asset that a debt names.
+pub fn loans_by_asset(lines: [DebtLine]) -> Map<Text, Amount> {
+  var loans = Map<Text, Amount>()
+  for line in lines {
+    if line.debt.security is some(name) { loans.get_or_insert(name, 0) += line.covered }
+  }
+
+  loans
+}
+
 // Whether there's a line for each debt, a class is paid nothing while an earlier one is short, and
 // the debts of one class are paid in proportion.
 pub spec fn are_settled(lines: [DebtLine], debts: [Debt], order: [Text]) -> Bool {

@@ -1,6 +1,7 @@
 // Works out which gifts stand, and reduces them if the estate can't cover them all.
 
 import ./assets { Asset }
+import ./debts { DebtLine, loans_by_asset }
 import ./law { Law }
 import ./money { Amount }
 import ./names
@@ -33,30 +34,33 @@ pub spec fn Outcome.route(self) -> Route? {
   }
 }
 
-// The working for one gift. An item counts at its value.
+// The working for one gift. An item counts at its net value, which is its value less its loans.
 pub data GiftLine {
   gift: Gift,
   outcome: Outcome,
   // The class that it ranked in, which is the gift's own unless it became cash.
   ranked_in: Text,
-  // The gift's full value, or 0 if it failed.
+  // The gift's net value, or 0 if it failed.
   due: Amount,
   // How much less than `due` is paid out.
   reduction: Amount,
   // The item itself is handed over. One that's reduced has to be sold, unless its takers pay in
   // the difference.
   is_in_kind: Bool,
+  // The loans that pass with the item, if it's handed over.
+  taken_on: Amount,
   payout: Payout,
 }
 
-// A gift, before anything is taken off it.
-data Entitlement { outcome: Outcome, due: Amount }
+// A gift, before it's reduced. Only an item that stands has loans.
+data Entitlement { outcome: Outcome, due: Amount, loans: Amount = 0 }
 
 // Returns a line for each gift, paying them out of `fund`.
 pub fn pay(
   fund: Amount,
   gifts: [Gift],
   assets: [Asset],
+  debt_lines: [DebtLine],
   rules: Rules,
   succession: Succession,
 ) -> List<GiftLine> fails Problem {
@@ -111,7 +115,7 @@ pub fn pay(
 
   priority.check_order(rules.gift_order)
   check_items_given_once(gifts)
-  entitlements = assess_all(gifts, assets, rules.gone_items, succession)
+  entitlements = assess_all(gifts, assets, debt_lines, rules.gone_items, succession)
   prove entitlements.map(entitlement => entitlement.due).sum()
     == total_due(gifts, assets, rules.gone_items, succession.law)
 
@@ -306,6 +310,7 @@ fn check_items_given_once(gifts: [Gift]) fails Problem {
 fn assess_all(
   gifts: [Gift],
   assets: [Asset],
+  debt_lines: [DebtLine],
   gone_items: GoneItems,
   succession: Succession,
 ) -> List<Entitlement> fails Problem {
@@ -336,6 +341,7 @@ fn assess_all(
   assets_by_name = Map.of(assets, asset => (asset.name, asset))
   prove every name, asset in assets_by_name { asset.name == name and assets.has(asset) }
 
+  loans_by_name = loans_by_asset(debt_lines)
   var entitlements = List<Entitlement>()
   for at, gift in gifts {
     invariant entitlements.size == at and every done, entitlement in entitlements {
@@ -350,7 +356,7 @@ fn assess_all(
       every problem: Problem { not done.has_unknown_name(assets, succession.law, problem) }
     }
 
-    entitlement = assess(gift, assets_by_name, gone_items, succession)
+    entitlement = assess(gift, assets_by_name, loans_by_name, gone_items, succession)
     prove entitlement.is_for(gift, assets, gone_items, succession.law)
     entitlements.push(entitlement)
   }
@@ -373,6 +379,7 @@ spec fn Entitlement.is_for(
 fn assess(
   gift: Gift,
   assets: Map<Text, Asset>,
+  loans_by_name: Map<Text, Amount>,
   gone_items: GoneItems,
   succession: Succession,
 ) -> Entitlement fails Problem {
@@ -411,18 +418,22 @@ fn assess(
     }
   }
 
-  (value, is_gone) = match gift.subject {
-    :cash(amount) => (amount, false)
+  (value, loans, is_gone) = match gift.subject {
+    :cash(amount) => (amount, Amount(0), false)
     :item(name) => {
       asset = assets.get(name) else fail :unknown_asset(name)
-      (asset.value, asset.is_gone)
+      (asset.value, loans_by_name.get(name) else 0, asset.is_gone)
     }
   }
 
   found_route = succession.route(gift.destination)
   if is_gone and gone_items is :gift_fails { return Entitlement { outcome: :item_gone, due: 0 } }
   route = found_route else return Entitlement { outcome: :lapsed, due: 0 }
-  Entitlement { outcome: if is_gone { :cash_for_item(route) } else { :stands(route) }, due: value }
+  Entitlement {
+    outcome: if is_gone { :cash_for_item(route) } else { :stands(route) },
+    due: value - loans,
+    loans,
+  }
 }
 
 fn line_for(
@@ -439,14 +450,16 @@ fn line_for(
   proved require paid <= entitlement.due
   claim never panics
 
-  Entitlement { outcome, due } = entitlement
+  Entitlement { outcome, due, loans } = entitlement
+  is_in_kind = gift.subject is :item(_) and outcome is :stands(_) and paid == due
   GiftLine {
     gift,
     outcome,
     ranked_in,
     due,
     reduction: due - paid,
-    is_in_kind: gift.subject is :item(_) and outcome is :stands(_) and paid == due,
+    is_in_kind,
+    taken_on: if is_in_kind { loans } else { 0 },
     payout: match outcome {
       :stands(route) | :cash_for_item(route) => succession.hand_over(paid, route.taker)
       :item_gone | :lapsed => payout.nothing()

@@ -17,7 +17,7 @@ fn cash(amount: Amount, beneficiary: Text, class: Text = "cash") -> Gift {
 
 fn lines(fund: Amount, gifts: [Gift], gone_items: GoneItems = :gift_fails) -> List<GiftLine> {
   rules = Rules { ..usual_rules(), gone_items }
-  pay(fund, gifts, equipment, rules, morgans_succession(rules.anti_lapse))
+  pay(fund, gifts, equipment, [], rules, morgans_succession(rules.anti_lapse))
 }
 
 fn paid(fund: Amount, gifts: [Gift]) -> List<Amount> {
@@ -100,7 +100,7 @@ test "a mistake is refused even in a gift that would fail" {
 test "a class can't have two places in the order, even if no gift is in it" {
   rules = Rules { ..usual_rules(), gift_order: ["cash", "item", "cash"] }
   gifts = List.filled(each(0, 1), cash(1, "Ann"))
-  expect pay(1, gifts, equipment, rules, morgans_succession()) fails :class_listed_twice("cash")
+  expect pay(1, gifts, equipment, [], rules, morgans_succession()) fails :class_listed_twice("cash")
 }
 
 test "gifts that are too large to add up are refused" {

@@ -18,7 +18,7 @@ pub fn distribute(estate: Estate, rules: Rules) -> Distribution fails Problem {
   var left = value
   debts = pay_debts(edit left, estate, rules)
   after_debts = left
-  gifts = pay_gifts(edit left, estate, rules)
+  gifts = pay_gifts(edit left, estate, debts, rules)
   after_gifts = left
   keeps_failed = rules.failed_shares == :to_heirs_at_law
   shares = pay_shares(edit left, estate.remainder, keeps_failed, estate.people, rules)
@@ -68,13 +68,17 @@ fn pay_debts(edit left: Int, estate: Estate, rules: Rules) -> List<DebtLine> {
   lines
 }
 
-fn pay_gifts(edit left: Int, estate: Estate, rules: Rules) -> List<GiftLine> {
-  var lines = estate.gifts.map(gift => unpaid_line(gift, estate, rules))
+fn pay_gifts(edit left: Int, estate: Estate, debts: [DebtLine], rules: Rules) -> List<GiftLine> {
+  var lines = estate.gifts.map(gift => unpaid_line(gift, estate, debts, rules))
   due = lines.map(line => (line.ranked_in, line.due.units))
   for at, cents in pay_in_order(edit left, due, rules.gift_order) {
     edit line = lines[at]
     line.reduction = amount_of(line.due.units - cents)
-    if line.reduction > 0 { line.is_in_kind = false }
+    if line.reduction > 0 {
+      line.is_in_kind = false
+      line.taken_on = 0
+    }
+
     if line.outcome is :stands(route) | :cash_for_item(route) {
       line.payout = payout_for(route.taker, cents, estate.people, rules)
     }
@@ -83,7 +87,7 @@ fn pay_gifts(edit left: Int, estate: Estate, rules: Rules) -> List<GiftLine> {
   lines
 }
 
-fn unpaid_line(gift: Gift, estate: Estate, rules: Rules) -> GiftLine {
+fn unpaid_line(gift: Gift, estate: Estate, debts: [DebtLine], rules: Rules) -> GiftLine {
   lapsed = GiftLine {
     gift,
     outcome: :lapsed,
@@ -91,6 +95,7 @@ fn unpaid_line(gift: Gift, estate: Estate, rules: Rules) -> GiftLine {
     due: 0,
     reduction: 0,
     is_in_kind: false,
+    taken_on: 0,
     payout: nothing(),
   }
 
@@ -108,7 +113,14 @@ fn unpaid_line(gift: Gift, estate: Estate, rules: Rules) -> GiftLine {
 
       route = found else return lapsed
       if not asset.is_gone {
-        return GiftLine { ..lapsed, outcome: :stands(route), due: asset.value, is_in_kind: true }
+        loans = debts.filter(line => line.debt.security == name).sum(line => line.covered.units)
+        return GiftLine {
+          ..lapsed,
+          outcome: :stands(route),
+          due: amount_of(asset.value.units - loans),
+          is_in_kind: true,
+          taken_on: amount_of(loans),
+        }
       }
 
       var line = GiftLine { ..lapsed, outcome: :cash_for_item(route), due: asset.value }

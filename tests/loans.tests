@@ -1,0 +1,126 @@
+// Cases with secured loans that the owner worked out by hand.
+
+import /estate { Distribution, Estate, distribute }
+import /src/assets { Asset }
+import /src/debts { Debt }
+import /src/examples { alive, dead, receipts, to, usual_rules }
+import /src/gifts { Gift }
+import /src/money { Amount }
+import /src/remainder { Share }
+import /src/rules { Rules }
+
+// The remainder goes to Ann.
+fn estate_of(savings: Amount, items: List<Asset>, debts: List<Debt>, gifts: List<Gift>) -> Estate {
+  Estate {
+    assets: items + [Asset { name: "savings", value: savings }],
+    debts,
+    people: [
+      dead("Morgan"),
+      alive("Ann", ["Morgan"]),
+      dead("Bob", ["Morgan"]),
+      alive("Dee", ["Bob"]),
+      alive("Eli", ["Bob"]),
+      dead("Pat"),
+      alive("Sam"),
+      alive("Tom"),
+      alive("Fund"),
+    ],
+    gifts,
+    remainder: [Share { label: "", weight: 1, destination: to("Ann") }],
+  }
+}
+
+fn loan(amount: Amount, security: Text) -> Debt {
+  Debt { creditor: "Bank", class: "ordinary", amount, security }
+}
+
+fn card(amount: Amount) -> Debt { Debt { creditor: "Card", class: "ordinary", amount } }
+
+fn item(name: Text, beneficiary: Text) -> Gift {
+  Gift { label: "", subject: :item(name), class: "items", destination: to(beneficiary) }
+}
+
+fn passing() -> Rules {
+  Rules {
+    ..usual_rules(),
+    debt_order: ["expenses", "ordinary"],
+    gift_order: ["items", "cash"],
+    anti_lapse: :everyone,
+  }
+}
+
+fn covered(result: Distribution) -> List<Amount> { result.debts.map(line => line.covered) }
+
+fn paid(result: Distribution) -> List<Amount> { result.debts.map(line => line.paid) }
+
+fn mortgaged_flat_and(savings: Amount) -> Estate {
+  legacy = Gift { label: "", subject: :cash(20_000), class: "cash", destination: to("Fund") }
+  flat = Asset { name: "flat", value: 300_000 }
+  estate_of(savings, [flat], [loan(200_000, "flat")], [item("flat", "Sam"), legacy])
+}
+
+fn financed_rack_and(savings: Amount) -> Estate {
+  rack = Asset { name: "rack", value: 3000 }
+  estate_of(savings, [rack], [loan(2000, "rack")], [item("rack", "Sam")])
+}
+
+test "a flat passes with its mortgage, which spares the cash gift and the remainder" {
+  result = distribute(mortgaged_flat_and(150_000), passing())
+  expect result.estate_value == 450_000
+  expect covered(result) == [200_000] and paid(result) == [200_000]
+  expect result.gifts[0].is_in_kind and result.gifts[0].taken_on == 200_000
+  expect receipts(result.beneficiaries) == "Sam 100000.00, Fund 20000.00, Ann 130000.00"
+}
+
+test "a secured lender is paid ahead of the funeral, unless its security is gone" {
+  var case = financed_rack_and(500)
+  case.debts.push(Debt { creditor: "Funeral", class: "expenses", amount: 2500 })
+  result = distribute(case, passing())
+  expect paid(result) == [2000, 1500]
+  rack = result.gifts[0]
+  expect rack.due == 1000 and rack.payout.amount == 0 and not rack.is_in_kind and rack.taken_on == 0
+
+  case.assets[0].is_gone = true
+  gone = distribute(case, passing())
+  expect covered(gone) == [0, 0] and paid(gone) == [0, 500]
+}
+
+test "a second lender's uncovered part ranks in its class, and the item still passes" {
+  var case = financed_rack_and(1000)
+  case.debts += [Debt { ..loan(2500, "rack"), creditor: "Dealer" }, card(500)]
+  result = distribute(case, passing())
+  expect covered(result) == [2000, 1000, 0] and paid(result) == [2000, 1750, 250]
+  expect result.gifts[0].is_in_kind and result.gifts[0].taken_on == 3000
+  expect receipts(result.beneficiaries) == "Sam 0.00, Ann 0.00"
+
+  case.debts[1].class = "expenses"
+  preferred = distribute(case, passing())
+  expect covered(preferred) == [2000, 1000, 0] and paid(preferred) == [2000, 2000, 0]
+}
+
+test "items are reduced in proportion to their net values, and then carry no loan" {
+  var case = financed_rack_and(0)
+  case.assets.push(Asset { name: "oscilloscope", value: 3000 })
+  case.gifts.push(item("oscilloscope", "Tom"))
+  case.debts.push(card(1000))
+  result = distribute(case, passing())
+  expect paid(result) == [2000, 1000]
+  expect receipts(result.beneficiaries) == "Sam 750.00, Tom 2250.00, Ann 0.00"
+  expect result.gifts.all(line => not line.is_in_kind and line.taken_on == 0)
+}
+
+test "the net value of an item that nobody takes stays in the estate" {
+  case = Estate { ..financed_rack_and(6000), gifts: [item("rack", "Pat")] }
+  result = distribute(case, passing())
+  rack = result.gifts[0]
+  expect rack.outcome == :lapsed and rack.taken_on == 0
+  expect receipts(result.beneficiaries) == "Ann 7000.00"
+}
+
+test "a gone item has no loans, so the cash that replaces it is its whole value" {
+  var case = financed_rack_and(6000)
+  case.assets[0].is_gone = true
+  result = distribute(case, Rules { ..passing(), gone_items: :cash_instead(:own_class) })
+  expect covered(result) == [0] and paid(result) == [2000]
+  expect receipts(result.beneficiaries) == "Sam 3000.00, Ann 1000.00"
+}
