@@ -62,6 +62,7 @@ fn main() -> Result<(), Box<dyn std::error::Error>> {
             subject: Subject::Cash("100.00".parse()?),
             class: "cash".into(),
             destination: Destination::with_defaults(Taker::Person("Docs Project".into())),
+            loans: None,
         }],
         remainder: vec![Share {
             label: "Clause 2".into(),
@@ -73,6 +74,7 @@ fn main() -> Result<(), Box<dyn std::error::Error>> {
         debt_order: vec!["ordinary".into()],
         gift_order: vec!["equipment".into(), "cash".into()], // The most protected comes first.
         gone_items: GoneItems::GiftFails,
+        loans: Loans::PassWithItem,
         anti_lapse: AntiLapse::DescendantsOf(vec!["Morgan".into()]),
         branching: Branching::AtChildren,
         failed_shares: FailedShares::ToOtherShares,

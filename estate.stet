@@ -39,7 +39,8 @@ pub data Distribution {
   beneficiaries: List<Portion>,
 }
 
-// Pays the debts of an estate, then its gifts, and divides what's left.
+// Pays the debts of an estate, then its gifts, then any loans to be cleared, and divides what's
+// left.
 export fn distribute(estate: Estate, rules: Rules) -> Distribution fails Problem {
   spec law = Law { people: estate.people, anti_lapse: rules.anti_lapse, branching: rules.branching }
   spec heirs_law = Law { ..law, anti_lapse: rules.heirs_anti_lapse }

@@ -37,6 +37,7 @@ pub fn usual_rules() -> Rules {
     debt_order: ["ordinary"],
     gift_order: ["protected", "item", "cash"],
     gone_items: :gift_fails,
+    loans: :pass_with_item,
     anti_lapse: :descendants_of(["Morgan"]),
     branching: :at_children,
     failed_shares: :to_other_shares,

@@ -8,14 +8,21 @@ import ./names
 import ./payout { Payout }
 import ./priority { Demand }
 import ./problem { Problem }
-import ./rules { GoneItems, Rules }
+import ./rules { GoneItems, Loans, Rules }
 import ./succession { Destination, Route, Succession }
 
 // What a gift is of. An item is the name of an asset.
 pub type Subject = item(Text) | cash(Amount)
 
 // A gift in the will. Its class is one of the rules' `gift_order`, and its label is only passed on.
-pub data Gift { label: Text, subject: Subject, class: Text, destination: Destination }
+pub data Gift {
+  label: Text,
+  subject: Subject,
+  class: Text,
+  destination: Destination,
+  // What the will says of this item's loans, which overrides the rules.
+  loans: Loans? = none,
+}
 
 // What became of a gift. One that fails leaves its value, if any, in the estate.
 pub type Outcome =
@@ -42,12 +49,14 @@ pub data GiftLine {
   ranked_in: Text,
   // The gift's net value, or 0 if it failed.
   due: Amount,
-  // How much less than `due` is paid out.
+  // How much of `due` isn't paid out.
   reduction: Amount,
   // The item itself is handed over. One that's reduced has to be sold, unless its takers pay in
   // the difference.
   is_in_kind: Bool,
-  // The loans that pass with the item, if it's handed over.
+  // How much of its loans the estate pays off. The payout includes this.
+  cleared: Amount,
+  // The rest of its loans, if the item is handed over.
   taken_on: Amount,
   payout: Payout,
 }
@@ -133,9 +142,32 @@ pub fn pay(
   demands =
     List.filled_by(gifts.size, at => Demand { rank: ranks[at], amount: entitlements[at].due })
   payments = priority.pay(fund, demands)
+  cleared = clear_loans(fund - payments.sum(), gifts, entitlements, rules.loans)
   List.filled_by(gifts.size, at => {
-    line_for(gifts[at], entitlements[at], rules.gift_order[ranks[at]], payments[at], succession)
+    line_for(
+      gifts[at],
+      entitlements[at],
+      rules.gift_order[ranks[at]],
+      payments[at],
+      cleared[at],
+      succession,
+    )
   })
+}
+
+// Returns how much of each gift's loans `spare` pays off. They rank equally, whatever the classes.
+fn clear_loans(
+  spare: Amount,
+  gifts: [Gift],
+  entitlements: [Entitlement],
+  rule: Loans,
+) -> List<Amount> {
+  demands = List.filled_by(gifts.size, at => {
+    is_cleared = (gifts[at].loans else rule) is :estate_clears
+    Demand { rank: 0, amount: if is_cleared { entitlements[at].loans } else { 0 } }
+  })
+
+  priority.pay(spare, demands)
 }
 
 // Returns none unless the rules name a class for the cash that replaces a gone item.
@@ -441,6 +473,7 @@ fn line_for(
   entitlement: Entitlement,
   ranked_in: Text,
   paid: Amount,
+  cleared: Amount,
   succession: Succession,
 ) -> GiftLine {
   proved require if entitlement.outcome.route() is some(route) {
@@ -459,9 +492,10 @@ fn line_for(
     due,
     reduction: due - paid,
     is_in_kind,
-    taken_on: if is_in_kind { loans } else { 0 },
+    cleared,
+    taken_on: if is_in_kind { loans - cleared } else { 0 },
     payout: match outcome {
-      :stands(route) | :cash_for_item(route) => succession.hand_over(paid, route.taker)
+      :stands(route) | :cash_for_item(route) => succession.hand_over(paid + cleared, route.taker)
       :item_gone | :lapsed => payout.nothing()
     },
   }

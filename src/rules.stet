@@ -11,6 +11,8 @@ pub data Rules {
   // The classes of gift, with the most protected first. The last class is the first to be reduced.
   gift_order: List<Text>,
   gone_items: GoneItems,
+  // A gift may override this for itself.
+  loans: Loans,
   // This governs only the will's gifts and its shares of the remainder.
   anti_lapse: AntiLapse,
   branching: Branching,
@@ -33,3 +35,9 @@ pub type CashRank =
   | own_class
   // One of the rules' `gift_order`.
   | in_class(Text)
+
+// What becomes of the loans that are secured on an item that's given.
+pub type Loans =
+  | pass_with_item
+  // The estate pays them off, as far as it can from what's left after every debt and gift.
+  | estate_clears

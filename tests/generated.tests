@@ -11,7 +11,7 @@ import /src/gifts { Gift }
 import /src/money { Amount, Money }
 import /src/payout { Portion }
 import /src/remainder { FailedShares, Share }
-import /src/rules { Rules }
+import /src/rules { Loans, Rules }
 import /src/succession { AntiLapse, Destination, Taker }
 
 const people_count = 8
@@ -32,6 +32,17 @@ test "they agree on the odd cents when lines of descent meet" (seed: u64) {
   for _ in 0..10 {
     rules = some_rules(edit rng)
     _ = agreed_distribution(some_estate(edit rng, 3), rules)
+  }
+}
+
+// Few of the estates above have several gifts with loans, and too little left to clear them all.
+test "they agree when many items are given with loans on them" (seed: u64) {
+  var rng = random.new(seed)
+  for _ in 0..10 {
+    rules = some_rules(edit rng)
+    var case = some_estate(edit rng, 1)
+    for name in ["flat", "rack", "van"] { add_financed_item(edit rng, edit case, name) }
+    _ = agreed_distribution(case, rules)
   }
 }
 
@@ -101,6 +112,7 @@ fn some_estate(edit rng: Rng, most_parents: Size) -> Estate {
     },
     class: classes[rng.below(3)],
     destination: some_destination(edit rng),
+    loans: some_loan_clause(edit rng),
   })
 
   Estate {
@@ -110,6 +122,24 @@ fn some_estate(edit rng: Rng, most_parents: Size) -> Estate {
     gifts,
     remainder: some_shares(edit rng),
   }
+}
+
+fn add_financed_item(edit rng: Rng, edit case: Estate, name: Text) {
+  case.assets.push(Asset { name, value: some_amount(edit rng) })
+  case.debts.push(Debt {
+    creditor: "",
+    class: classes[rng.below(3)],
+    amount: some_amount(edit rng),
+    security: name,
+  })
+
+  case.gifts.push(Gift {
+    label: "",
+    subject: :item(name),
+    class: classes[rng.below(3)],
+    destination: some_destination(edit rng),
+    loans: some_loan_clause(edit rng),
+  })
 }
 
 fn some_rules(edit rng: Rng) -> Rules {
@@ -124,6 +154,7 @@ fn some_rules(edit rng: Rng) -> Rules {
       1 => :cash_instead(:own_class)
       else => :cash_instead(:in_class(classes[rng.below(3)]))
     },
+    loans: Loans.all[rng.below(2)],
     anti_lapse: some_anti_lapse(edit rng),
     branching: Branching.all[rng.below(2)],
     failed_shares: FailedShares.all[rng.below(2)],
@@ -131,6 +162,8 @@ fn some_rules(edit rng: Rng) -> Rules {
     heirs_anti_lapse: some_anti_lapse(edit rng),
   }
 }
+
+fn some_loan_clause(edit rng: Rng) -> Loans? { Loans.all.get(rng.below(3)) }
 
 fn some_anti_lapse(edit rng: Rng) -> AntiLapse {
   match rng.below(3) {

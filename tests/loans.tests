@@ -1,11 +1,11 @@
-// Cases with secured loans that the owner worked out by hand.
+// Whole cases with secured loans. The owner worked out all but the last by hand.
 
 import /estate { Distribution, Estate, distribute }
 import /src/assets { Asset }
 import /src/debts { Debt }
 import /src/examples { alive, dead, receipts, to, usual_rules }
 import /src/gifts { Gift }
-import /src/money { Amount }
+import /src/money { Amount, Money }
 import /src/remainder { Share }
 import /src/rules { Rules }
 
@@ -48,6 +48,8 @@ fn passing() -> Rules {
     anti_lapse: :everyone,
   }
 }
+
+fn clearing() -> Rules { Rules { ..passing(), loans: :estate_clears } }
 
 fn covered(result: Distribution) -> List<Amount> { result.debts.map(line => line.covered) }
 
@@ -103,24 +105,87 @@ test "items are reduced in proportion to their net values, and then carry no loa
   case.assets.push(Asset { name: "oscilloscope", value: 3000 })
   case.gifts.push(item("oscilloscope", "Tom"))
   case.debts.push(card(1000))
-  result = distribute(case, passing())
+  result = distribute(case, each(passing(), clearing()))
   expect paid(result) == [2000, 1000]
   expect receipts(result.beneficiaries) == "Sam 750.00, Tom 2250.00, Ann 0.00"
-  expect result.gifts.all(line => not line.is_in_kind and line.taken_on == 0)
+  expect result.gifts.all(line => not line.is_in_kind and line.cleared == 0 and line.taken_on == 0)
 }
 
 test "the net value of an item that nobody takes stays in the estate" {
   case = Estate { ..financed_rack_and(6000), gifts: [item("rack", "Pat")] }
-  result = distribute(case, passing())
+  result = distribute(case, each(passing(), clearing()))
   rack = result.gifts[0]
-  expect rack.outcome == :lapsed and rack.taken_on == 0
+  expect rack.outcome == :lapsed and rack.cleared == 0 and rack.taken_on == 0
   expect receipts(result.beneficiaries) == "Ann 7000.00"
 }
 
 test "a gone item has no loans, so the cash that replaces it is its whole value" {
   var case = financed_rack_and(6000)
   case.assets[0].is_gone = true
-  result = distribute(case, Rules { ..passing(), gone_items: :cash_instead(:own_class) })
+  rules = Rules { ..each(passing(), clearing()), gone_items: :cash_instead(:own_class) }
+  result = distribute(case, rules)
   expect covered(result) == [0] and paid(result) == [2000]
   expect receipts(result.beneficiaries) == "Sam 3000.00, Ann 1000.00"
+}
+
+test "the estate clears what it can of a mortgage, and the rest isn't a reduction" {
+  result = distribute(mortgaged_flat_and(150_000), clearing())
+  flat = result.gifts[0]
+  expect flat.is_in_kind and flat.reduction == 0
+  expect flat.cleared == 130_000 and flat.taken_on == 70_000
+  expect receipts(result.beneficiaries) == "Sam 230000.00, Fund 20000.00, Ann 0.00"
+}
+
+test "a gift that says its loans are cleared overrides the rule" {
+  var case = mortgaged_flat_and(250_000)
+  case.gifts[0].loans = :estate_clears
+  result = distribute(case, passing())
+  expect result.gifts[0].cleared == 200_000 and result.gifts[0].taken_on == 0
+  expect receipts(result.beneficiaries) == "Sam 300000.00, Fund 20000.00, Ann 30000.00"
+}
+
+test "the gifts to be cleared share what's left by their loans, and a family divides once" {
+  var case = estate_of(
+    1000.01,
+    [
+      Asset { name: "rack", value: 3000.01 },
+      Asset { name: "oscilloscope", value: 5000 },
+      Asset { name: "van", value: 4000 },
+    ],
+    [loan(2000, "rack"), loan(1000, "oscilloscope"), loan(3000, "van")],
+    [
+      item("rack", "Bob"),
+      item("oscilloscope", "Tom"),
+      Gift { ..item("van", "Sam"), loans: :pass_with_item },
+    ],
+  )
+
+  case.gifts[1].class = each("items", "cash")
+  result = distribute(case, clearing())
+  expect result.gifts.all(line => line.is_in_kind)
+  expect result.gifts.map(line => line.cleared) == [666.67, 333.34, 0]
+  expect result.gifts.map(line => line.taken_on) == [1333.33, 666.66, 3000]
+  expect receipts(result.beneficiaries)
+    == "Dee 833.34, Eli 833.34, Tom 4333.34, Sam 1000.00, Ann 0.00"
+}
+
+test "money has no heir only if it's left after clearing" {
+  var case = Estate { ..mortgaged_flat_and(150_000), remainder: [] }
+  expect distribute(case, passing()) fails :no_heir(130_000)
+  expect receipts(distribute(case, clearing()).beneficiaries) == "Sam 230000.00, Fund 20000.00"
+
+  case.debts[0].security = "flta"
+  expect distribute(case, clearing()) fails :unknown_asset("flta")
+}
+
+test "the largest loans don't overflow" {
+  most = Int.max_value()
+  value = Amount(Money.units(each(0, 1, most / 2, most - 1, most)))
+  owed = Amount(Money.units(each(0, 1, most / 2, most - 1, most)))
+  savings = Amount(Money.units(most) - value)
+  flat = Asset { name: "flat", value }
+  case = estate_of(savings, [flat], [loan(owed, "flat")], [item("flat", "Bob")])
+  result = distribute(case, each(passing(), clearing()))
+  expect covered(result) == [min(value, owed)] and paid(result) == [owed]
+  expect result.gifts[0].payout.amount + result.gifts[0].taken_on == value
 }

@@ -78,13 +78,31 @@ fn pay_gifts(edit left: Int, estate: Estate, debts: [DebtLine], rules: Rules) ->
       line.is_in_kind = false
       line.taken_on = 0
     }
+  }
 
+  clear_loans(edit left, edit lines, rules)
+  for edit line in lines {
     if line.outcome is :stands(route) | :cash_for_item(route) {
+      cents = line.due.units - line.reduction.units + line.cleared.units
       line.payout = payout_for(route.taker, cents, estate.people, rules)
     }
   }
 
   lines
+}
+
+fn clear_loans(edit left: Int, edit lines: List<GiftLine>, rules: Rules) {
+  loans = lines.map(line => match (line.gift.loans, rules.loans) {
+    (some(:estate_clears), _) | (none, :estate_clears) => line.taken_on.units
+    else => 0
+  })
+
+  if loans.sum() == 0 { return }
+  for at, cents in split(min(left, loans.sum()), loans) {
+    lines[at].cleared = amount_of(cents)
+    lines[at].taken_on -= amount_of(cents)
+    left -= cents
+  }
 }
 
 fn unpaid_line(gift: Gift, estate: Estate, debts: [DebtLine], rules: Rules) -> GiftLine {
@@ -95,6 +113,7 @@ fn unpaid_line(gift: Gift, estate: Estate, debts: [DebtLine], rules: Rules) -> G
     due: 0,
     reduction: 0,
     is_in_kind: false,
+    cleared: 0,
     taken_on: 0,
     payout: nothing(),
   }

@@ -1,8 +1,8 @@
 //! The estate of Morgan, a software maintainer.
 
 use stet_estate::{
-    AntiLapse, Asset, Branching, Debt, Destination, Estate, FailedShares, Gift, GoneItems, Money,
-    Person, Rules, Share, Subject, Taker,
+    AntiLapse, Asset, Branching, Debt, Destination, Estate, FailedShares, Gift, GoneItems, Loans,
+    Money, Person, Rules, Share, Subject, Taker,
 };
 
 /// Reads an amount that's written in this program, such as "19.90".
@@ -54,6 +54,7 @@ pub fn rules() -> Rules {
         debt_order: names(&["expenses", "ordinary"]),
         gift_order: names(&["equipment", "cash"]),
         gone_items: GoneItems::GiftFails,
+        loans: Loans::PassWithItem,
         anti_lapse: AntiLapse::DescendantsOf(names(&["Morgan"])),
         branching: Branching::AtChildren,
         failed_shares: FailedShares::ToOtherShares,
@@ -92,6 +93,7 @@ pub fn item(label: &str, asset: &str, destination: Destination) -> Gift {
         subject: Subject::Item(asset.into()),
         class: "equipment".into(),
         destination,
+        loans: None,
     }
 }
 
@@ -101,6 +103,7 @@ pub fn cash(label: &str, amount: &str, destination: Destination) -> Gift {
         subject: Subject::Cash(money(amount)),
         class: "cash".into(),
         destination,
+        loans: None,
     }
 }
 
