@@ -17,6 +17,9 @@ impl Display for Worksheet<'_> {
         heading(out, "Debts paid", result.debts_paid)?;
         for line in &result.debts {
             row(out, 1, &line.debt.creditor, line.paid)?;
+            if let Some(asset) = &line.debt.security {
+                writeln!(out, "    secured on {asset}, with {} covered", line.covered)?;
+            }
             if line.unpaid > ZERO {
                 writeln!(out, "    {} is unpaid", line.unpaid)?;
             }
@@ -60,6 +63,12 @@ fn gift(out: &mut Formatter, line: &GiftLine) -> fmt::Result {
     }
     if line.reduction > ZERO {
         writeln!(out, "    reduced by {}", line.reduction)?;
+    }
+    if line.cleared > ZERO {
+        writeln!(out, "    {} of its loans cleared", line.cleared)?;
+    }
+    if line.taken_on > ZERO {
+        writeln!(out, "    {} of its loans taken on", line.taken_on)?;
     }
     descents(out, &line.payout)
 }

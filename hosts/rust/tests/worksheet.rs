@@ -1,9 +1,10 @@
-use adviser::{sample, worksheet::Worksheet};
+use adviser::sample::{self, asset, cash, debt, item, share, to};
+use adviser::worksheet::Worksheet;
 use std::ffi::OsStr;
 use std::io::{self, Write};
 use std::os::unix::ffi::OsStrExt;
 use std::process::{Command, Output, Stdio};
-use stet_estate::{distribute, CashRank, GoneItems, Rules};
+use stet_estate::{distribute, CashRank, Debt, Estate, GoneItems, Loans, Rules};
 
 fn adviser(arguments: &[impl AsRef<OsStr>]) -> Output {
     Command::new(env!("CARGO_BIN_EXE_adviser")).args(arguments).output().unwrap()
@@ -46,6 +47,46 @@ fn the_worksheet_names_the_class_of_replacement_cash() {
         assert!(text.contains(&lines), "{text}");
         assert_eq!(text.matches("ranked in").count(), 1);
     }
+}
+
+fn mortgaged_flat() -> Estate {
+    Estate {
+        assets: vec![asset("flat", "300000.00"), asset("savings", "150000.00")],
+        debts: vec![Debt { security: Some("flat".into()), ..debt("Bank", "ordinary", "200000") }],
+        gifts: vec![item("1", "flat", to("Sam")), cash("2", "20000.00", to("Compiler Fund"))],
+        remainder: vec![share("3", 1, to("Ann"))],
+        ..sample::estate()
+    }
+}
+
+fn worksheet_for(estate: &Estate, loans: Loans) -> String {
+    let rules = Rules { loans, heirs_at_law: vec![], ..sample::rules() };
+    Worksheet(&distribute(estate, &rules).unwrap()).to_string()
+}
+
+#[test]
+fn the_worksheet_shows_what_is_covered_cleared_and_taken_on() {
+    let text = worksheet_for(&mortgaged_flat(), Loans::EstateClears);
+    assert_eq!(text, include_str!("mortgage.txt"));
+}
+
+#[test]
+fn the_worksheet_leaves_out_whichever_of_cleared_and_taken_on_is_zero() {
+    let mut estate = mortgaged_flat();
+    estate.assets[1] = asset("savings", "250000.00");
+    for (loans, fate) in [(Loans::PassWithItem, "taken on"), (Loans::EstateClears, "cleared")] {
+        let text = worksheet_for(&estate, loans);
+        assert!(text.contains(&format!("    200000.00 of its loans {fate}\n")), "{text}");
+        assert_eq!(text.matches("of its loans").count(), 1);
+    }
+}
+
+#[test]
+fn the_worksheet_names_a_security_that_covers_nothing() {
+    let mut estate = mortgaged_flat();
+    estate.assets[0].is_gone = true;
+    let text = worksheet_for(&estate, Loans::EstateClears);
+    assert!(text.contains("secured on flat, with 0.00 covered\n    50000.00 is unpaid"), "{text}");
 }
 
 #[test]
