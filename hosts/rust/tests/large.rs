@@ -2,8 +2,8 @@
 
 use adviser::sample::{self, alive, asset, cash, dead, debt, item, money, share, to};
 use stet_estate::{
-    distribute, AntiLapse, Asset, Branching, CashRank, Distribution, Estate, GoneItems, Money,
-    Person, Rules,
+    distribute, AntiLapse, Asset, Branching, CashRank, Debt, Distribution, Estate, GoneItems,
+    Loans, Money, Person, Rules,
 };
 
 const MANY: usize = 100_000;
@@ -64,6 +64,36 @@ fn many_gone_items_and_heirs_at_law() {
     let result = distributed(&estate, &rules);
     assert_eq!(result.gifts.iter().filter(|line| line.is_in_kind).count(), 2);
     assert!(result.remainder.heirs_at_law.iter().all(|line| line.route.is_some()));
+}
+
+fn loan(amount: &str, security: &str) -> Debt {
+    Debt { security: Some(security.into()), ..debt("Bank", "ordinary", amount) }
+}
+
+#[test]
+fn many_loans_on_one_asset() {
+    let mut estate = sample::estate();
+    estate.debts.extend(vec![loan("0.04", "workstation"); MANY]);
+
+    let result = distributed(&estate, &Rules { loans: Loans::EstateClears, ..sample::rules() });
+    assert_eq!(result.debts.iter().filter(|line| line.covered == money("0.04")).count(), 80_000);
+    assert_eq!(result.gifts[0].cleared, money("3200.00"));
+}
+
+#[test]
+fn many_loans_on_an_asset_each() {
+    let mut estate = sample::estate();
+    for number in 0..MANY {
+        let name = number.to_string();
+        estate.assets.push(asset(&name, "10.00"));
+        estate.debts.push(loan("7.77", &name));
+        estate.gifts.push(item(&name, &name, to("Bob")));
+    }
+
+    let result = distributed(&estate, &Rules { loans: Loans::EstateClears, ..sample::rules() });
+    let cleared: i64 = result.gifts.iter().map(|line| line.cleared.units()).sum();
+    assert_eq!(Money::from_units(cleared), money("35000.01"));
+    assert_eq!(result.gifts.iter().filter(|line| line.is_in_kind).count(), MANY + 2);
 }
 
 #[test]
