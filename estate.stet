@@ -65,6 +65,15 @@ export fn distribute(estate: Estate, rules: Rules) -> Distribution fails Problem
     every beneficiary in result.beneficiaries { beneficiary.amount == 0 }
   }
 
+  // **A lender keeps its security.**
+  claim if succeeds {
+    debts.are_covered(result.debts, estate.debts, estate.assets)
+      and every line in result.debts { line.paid >= line.covered }
+      and every asset in estate.assets {
+        debts.covered_by(asset.name, result.debts) <= if asset.is_gone { 0 } else { asset.value }
+      }
+  }
+
   // **A protected gift is cut last,** and **equals lose equally.**
   claim if succeeds {
     debts.are_settled(result.debts, estate.debts, rules.debt_order)
@@ -261,7 +270,7 @@ spec fn has_mistake(estate: Estate, rules: Rules, law: Law, problem: Problem) ->
     or family.have_mistake(estate.people, problem)
     or rules.anti_lapse.has_mistake(estate.people, problem)
     or rules.heirs_anti_lapse.has_mistake(estate.people, problem)
-    or debts.have_mistake(estate.debts, rules.debt_order, problem)
+    or debts.have_mistake(estate.debts, estate.assets, rules.debt_order, problem)
     or gifts.have_mistake(estate.gifts, estate.assets, rules, law, problem)
     or remainder.have_mistake(estate.remainder, law, problem)
     or remainder.have_mistake(rules.heirs_at_law, law, problem)
