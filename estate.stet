@@ -98,6 +98,26 @@ export fn distribute(estate: Estate, rules: Rules) -> Distribution fails Problem
     }
   }
 
+  // Loans are cleared as the will and the rules say, after every gift and before the remainder.
+  claim if succeeds {
+    gifts.are_cleared(result.gifts, estate.assets, estate.debts, rules.loans, law)
+  }
+
+  claim if succeeds and result.remainder.amount > 0 {
+    gifts.are_cleared_in_full(result.gifts, rules.loans)
+  }
+
+  // No gift of an item pays more than the item's value, even counting the loans that pass with it.
+  claim if succeeds {
+    every line in result.gifts {
+      every asset in estate.assets {
+        if line.gift.subject == :item(asset.name) {
+          line.payout.amount + line.taken_on <= asset.value
+        }
+      }
+    }
+  }
+
   // **A family's share stays whole.**
   claim if succeeds {
     every paid in result.payouts() { paid.adds_up() }
@@ -110,10 +130,10 @@ export fn distribute(estate: Estate, rules: Rules) -> Distribution fails Problem
     }
   }
 
-  // A gift is due at its full value unless it fails, and is never redirected from a survivor.
+  // A gift is due at its net value unless it fails, and is never redirected from a survivor.
   claim if succeeds {
     every line in result.gifts {
-      gifts.is_valued_by(estate.assets, line.gift.subject, line.outcome, line.due)
+      gifts.is_valued_by(estate.assets, estate.debts, line.gift.subject, line.outcome, line.due)
     }
   }
 
@@ -271,16 +291,18 @@ spec fn has_mistake(estate: Estate, rules: Rules, law: Law, problem: Problem) ->
     or rules.anti_lapse.has_mistake(estate.people, problem)
     or rules.heirs_anti_lapse.has_mistake(estate.people, problem)
     or debts.have_mistake(estate.debts, estate.assets, rules.debt_order, problem)
-    or gifts.have_mistake(estate.gifts, estate.assets, rules, law, problem)
+    or gifts.have_mistake(estate.gifts, estate.assets, estate.debts, rules, law, problem)
     or remainder.have_mistake(estate.remainder, law, problem)
     or remainder.have_mistake(rules.heirs_at_law, law, problem)
 }
 
-// The estate's value, less the debts and the gifts that don't fail. It may be negative.
+// The estate's value, less the debts, the gifts that don't fail and the loans to be cleared. It may
+// be negative.
 spec fn value_left(estate: Estate, rules: Rules, law: Law) -> Money {
   estate.assets.filter(asset => not asset.is_gone).sum(asset => asset.value)
     - estate.debts.sum(debt => debt.amount)
-    - gifts.total_due(estate.gifts, estate.assets, rules.gone_items, law)
+    - gifts.total_due(estate.gifts, estate.assets, estate.debts, rules.gone_items, law)
+    - gifts.total_to_clear(estate.gifts, estate.assets, estate.debts, rules.loans, law)
 }
 
 // Whether the will disposes of the whole remainder, or an heir at law can take the rest.

@@ -1,9 +1,9 @@
 // Works out which gifts stand, and reduces them if the estate can't cover them all.
 
 import ./assets { Asset }
-import ./debts { DebtLine, loans_by_asset }
+import ./debts { Debt, DebtLine, add_up_to_loans, covered_by, loans_by_asset, loans_on }
 import ./law { Law }
-import ./money { Amount }
+import ./money { Amount, Money }
 import ./names
 import ./payout { Payout }
 import ./priority { Demand }
@@ -73,13 +73,23 @@ pub fn pay(
   rules: Rules,
   succession: Succession,
 ) -> List<GiftLine> fails Problem {
+  spec debts = debt_lines.map(line => line.debt)
+
   proved require assets.all_distinct(asset => asset.name)
+  proved require add_up_to_loans(debt_lines, debts, assets)
+  proved require not money.is_too_large(debt_lines.sum(line => line.covered))
   claim never panics
   claim if succeeds { are_settled(result, gifts, rules) }
   claim if succeeds {
-    total_paid(result) == min(fund, result.sum(line => line.due))
+    are_cleared(result, assets, debts, rules.loans, succession.law)
   }
 
+  claim if succeeds {
+    loans = total_to_clear(gifts, assets, debts, rules.loans, succession.law)
+    total_paid(result) == min(fund, result.sum(line => line.due) + loans)
+  }
+
+  claim if succeeds and total_paid(result) < fund { are_cleared_in_full(result, rules.loans) }
   claim if succeeds and total_paid(result) < fund { result.all(line => line.reduction == 0) }
   claim if succeeds {
     every line in result {
@@ -89,7 +99,7 @@ pub fn pay(
 
   claim if succeeds {
     every line in result {
-      is_valued_by(assets, line.gift.subject, line.outcome, line.due)
+      is_valued_by(assets, debts, line.gift.subject, line.outcome, line.due)
     }
   }
 
@@ -112,13 +122,17 @@ pub fn pay(
   }
 
   claim if succeeds {
-    result.sum(line => line.due) == total_due(gifts, assets, rules.gone_items, succession.law)
+    result.sum(line => line.due)
+      == total_due(gifts, assets, debts, rules.gone_items, succession.law)
   }
 
-  claim if fails problem { have_mistake(gifts, assets, rules, succession.law, problem) }
+  claim if fails problem {
+    have_mistake(gifts, assets, debts, rules, succession.law, problem)
+  }
+
   claim if succeeds {
     every problem: Problem {
-      not have_mistake(gifts, assets, rules, succession.law, problem)
+      not have_mistake(gifts, assets, debts, rules, succession.law, problem)
     }
   }
 
@@ -126,7 +140,7 @@ pub fn pay(
   check_items_given_once(gifts)
   entitlements = assess_all(gifts, assets, debt_lines, rules.gone_items, succession)
   prove entitlements.map(entitlement => entitlement.due).sum()
-    == total_due(gifts, assets, rules.gone_items, succession.law)
+    == total_due(gifts, assets, debts, rules.gone_items, succession.law)
 
   // This refuses amounts whose sum would overflow in `priority.pay`.
   _ = money.total(entitlements.map(entitlement => entitlement.due))
@@ -142,8 +156,39 @@ pub fn pay(
   demands =
     List.filled_by(gifts.size, at => Demand { rank: ranks[at], amount: entitlements[at].due })
   payments = priority.pay(fund, demands)
-  cleared = clear_loans(fund - payments.sum(), gifts, entitlements, rules.loans)
-  List.filled_by(gifts.size, at => {
+
+  to_clear = loans_to_clear(gifts, entitlements, rules.loans)
+  proof loans_count_once(gifts, debt_lines)
+  prove every at, gift in gifts { to_clear[at].amount <= covered_by_item(gift, debt_lines) }
+  prove to_clear.sum(demand => demand.amount)
+    <= gifts.sum(gift => covered_by_item(gift, debt_lines))
+  prove every at, gift in gifts {
+    to_clear[at].amount == to_clear_for(gift, assets, debts, rules.loans, succession.law)
+  }
+
+  prove to_clear.sum(demand => demand.amount)
+    == total_to_clear(gifts, assets, debts, rules.loans, succession.law)
+  cleared = priority.pay(fund - payments.sum(), to_clear)
+  prove every at in 0..gifts.size { payments[at] + cleared[at] <= fund }
+  prove if payments.sum() < fund {
+    every at, paid in payments { paid == demands[at].amount }
+  }
+
+  prove if payments.sum() == fund {
+    every part in cleared { part == 0 }
+  }
+
+  prove if payments.sum() + cleared.sum() < fund {
+    every at, part in cleared { part == to_clear[at].amount }
+  }
+
+  prove every at, entitlement in entitlements {
+    cleared[at] <= entitlement.loans
+      and (entitlement.loans == 0
+        or (gifts[at].subject is :item(_) and entitlement.outcome is :stands(_)))
+  }
+
+  lines = List.filled_by(gifts.size, at => {
     line_for(
       gifts[at],
       entitlements[at],
@@ -153,21 +198,26 @@ pub fn pay(
       succession,
     )
   })
+
+  prove every at, line in lines { line.payout.amount == payments[at] + cleared[at] }
+  prove total_paid(lines) == payments.sum() + cleared.sum()
+  prove lines.sum(line => line.due) == demands.sum(demand => demand.amount)
+  lines
 }
 
-// Returns how much of each gift's loans `spare` pays off. They rank equally, whatever the classes.
-fn clear_loans(
-  spare: Amount,
-  gifts: [Gift],
-  entitlements: [Entitlement],
-  rule: Loans,
-) -> List<Amount> {
-  demands = List.filled_by(gifts.size, at => {
+// Returns the loans that the estate is to clear for each gift. They all rank equally.
+fn loans_to_clear(gifts: [Gift], entitlements: [Entitlement], rule: Loans) -> List<Demand> {
+  proved require entitlements.size == gifts.size
+  claim never panics
+  claim result.size == gifts.size and every at, demand in result {
+    demand.rank == 0
+      and demand.amount == if gifts[at].is_to_be_cleared(rule) { entitlements[at].loans } else { 0 }
+  }
+
+  List.filled_by(gifts.size, at => {
     is_cleared = (gifts[at].loans else rule) is :estate_clears
     Demand { rank: 0, amount: if is_cleared { entitlements[at].loans } else { 0 } }
   })
-
-  priority.pay(spare, demands)
 }
 
 // Returns none unless the rules name a class for the cash that replaces a gone item.
@@ -176,14 +226,14 @@ fn replacement_rank(rules: Rules) -> Size? fails Problem {
   priority.rank_of(class, rules.gift_order)
 }
 
-pub spec fn total_paid(lines: [GiftLine]) -> money.Money { lines.sum(line => line.payout.amount) }
+pub spec fn total_paid(lines: [GiftLine]) -> Money { lines.sum(line => line.payout.amount) }
 
 // Whether there's a line for each gift, in the class that the rules give it, a class is reduced
 // only once those below it are exhausted, and the gifts of one class are reduced in proportion.
 pub spec fn are_settled(lines: [GiftLine], gifts: [Gift], rules: Rules) -> Bool {
   lines.size == gifts.size
     and every at, line in lines {
-      line.gift == gifts[at] and line.payout.amount + line.reduction == line.due
+      line.gift == gifts[at] and line.paid_of_due() + line.reduction == line.due
     }
     and every line in lines { line.is_ranked_by(rules.gone_items) }
     and every line in lines {
@@ -197,11 +247,13 @@ pub spec fn are_settled(lines: [GiftLine], gifts: [Gift], rules: Rules) -> Bool 
     and every line in lines {
       every other in lines {
         if line.ranked_in == other.ranked_in {
-          money.is_no_better_paid(line.payout.amount, line.due, other.payout.amount, other.due)
+          money.is_no_better_paid(line.paid_of_due(), line.due, other.paid_of_due(), other.due)
         }
       }
     }
 }
+
+spec fn GiftLine.paid_of_due(self) -> Money { @payout.amount - @cleared }
 
 spec fn GiftLine.is_ranked_by(self, gone_items: GoneItems) -> Bool {
   match (@outcome, gone_items) {
@@ -210,18 +262,64 @@ spec fn GiftLine.is_ranked_by(self, gone_items: GoneItems) -> Bool {
   }
 }
 
-// Whether `due` is the gift's full value, or nothing if it failed, and `outcome` says that its item
+// Whether the loans of an item in kind are all cleared or taken on, and no others are. Those that
+// are to be cleared share in proportion, and get nothing while any gift is reduced.
+pub spec fn are_cleared(
+  lines: [GiftLine],
+  assets: [Asset],
+  debts: [Debt],
+  rule: Loans,
+  law: Law,
+) -> Bool {
+  every line in lines {
+    line.cleared + line.taken_on
+      == if line.is_in_kind { loans_for(line.gift, assets, debts, law) } else { 0 }
+  }
+    and every line in lines {
+      line.cleared <= to_clear_for(line.gift, assets, debts, rule, law)
+    }
+    and (lines.all(line => line.reduction == 0) or lines.all(line => line.cleared == 0))
+    and every line in lines {
+      every other in lines {
+        money.is_no_better_paid(
+          line.cleared,
+          to_clear_for(line.gift, assets, debts, rule, law),
+          other.cleared,
+          to_clear_for(other.gift, assets, debts, rule, law),
+        )
+      }
+    }
+}
+
+pub spec fn are_cleared_in_full(lines: [GiftLine], rule: Loans) -> Bool {
+  every line in lines {
+    if line.gift.is_to_be_cleared(rule) { line.taken_on == 0 }
+  }
+}
+
+spec fn Gift.is_to_be_cleared(self, rule: Loans) -> Bool {
+  @loans == :estate_clears or (@loans is none and rule is :estate_clears)
+}
+
+// Whether `due` is the gift's net value, or nothing if it failed, and `outcome` says that its item
 // is gone only if it is.
-pub spec fn is_valued_by(assets: [Asset], subject: Subject, outcome: Outcome, due: Amount) -> Bool {
+pub spec fn is_valued_by(
+  assets: [Asset],
+  debts: [Debt],
+  subject: Subject,
+  outcome: Outcome,
+  due: Amount,
+) -> Bool {
   match subject {
     :cash(amount) => is_worth(amount, false, outcome, due)
     :item(name) => any asset in assets {
-      asset.name == name and is_worth(asset.value, asset.is_gone, outcome, due)
+      asset.name == name
+        and is_worth(asset.value - loans_on(asset, debts), asset.is_gone, outcome, due)
     }
   }
 }
 
-spec fn is_worth(value: Amount, is_gone: Bool, outcome: Outcome, due: Amount) -> Bool {
+spec fn is_worth(value: Money, is_gone: Bool, outcome: Outcome, due: Amount) -> Bool {
   match outcome {
     :stands(_) => due == value and not is_gone
     :cash_for_item(_) => due == value and is_gone
@@ -271,6 +369,7 @@ pub spec fn GiftLine.is_kept_for(self, name: Text) -> Bool {
 pub spec fn have_mistake(
   gifts: [Gift],
   assets: [Asset],
+  debts: [Debt],
   rules: Rules,
   law: Law,
   problem: Problem,
@@ -284,7 +383,7 @@ pub spec fn have_mistake(
     :unknown_asset(_) | :unknown_person(_) => any gift in gifts {
       gift.has_unknown_name(assets, law, problem)
     }
-    :too_large => money.is_too_large(total_due(gifts, assets, rules.gone_items, law))
+    :too_large => money.is_too_large(total_due(gifts, assets, debts, rules.gone_items, law))
     else => false
   }
 }
@@ -300,25 +399,85 @@ spec fn is_given_twice(name: Text, gifts: [Gift]) -> Bool {
   gifts.count(gift => gift.subject == :item(name)) > 1
 }
 
-// The full value of the gifts that don't fail.
+// The net value of the gifts that don't fail.
 pub spec fn total_due(
   gifts: [Gift],
   assets: [Asset],
+  debts: [Debt],
   gone_items: GoneItems,
   law: Law,
-) -> money.Money {
-  gifts.sum(gift => due_for(gift, assets, gone_items, law))
+) -> Money {
+  gifts.sum(gift => due_for(gift, assets, debts, gone_items, law))
 }
 
-spec fn due_for(gift: Gift, assets: [Asset], gone_items: GoneItems, law: Law) -> Amount {
+spec fn due_for(
+  gift: Gift,
+  assets: [Asset],
+  debts: [Debt],
+  gone_items: GoneItems,
+  law: Law,
+) -> Money {
   if law.route(gift.destination) is none { return 0 }
   match gift.subject {
     :cash(amount) => amount
     :item(name) => {
       at = assets.find_where(asset => asset.name == name) else return 0
-      if assets[at].is_gone and gone_items is :gift_fails { 0 } else { assets[at].value }
+      if assets[at].is_gone and gone_items is :gift_fails { return 0 }
+      assets[at].value - loans_on(assets[at], debts)
     }
   }
+}
+
+// The loans that the estate clears if it has enough.
+pub spec fn total_to_clear(
+  gifts: [Gift],
+  assets: [Asset],
+  debts: [Debt],
+  rule: Loans,
+  law: Law,
+) -> Money {
+  gifts.sum(gift => to_clear_for(gift, assets, debts, rule, law))
+}
+
+spec fn to_clear_for(gift: Gift, assets: [Asset], debts: [Debt], rule: Loans, law: Law) -> Money {
+  if gift.is_to_be_cleared(rule) { loans_for(gift, assets, debts, law) } else { 0 }
+}
+
+spec fn loans_for(gift: Gift, assets: [Asset], debts: [Debt], law: Law) -> Money {
+  if law.route(gift.destination) is none { return 0 }
+  :item(name) = gift.subject else return 0
+  at = assets.find_where(asset => asset.name == name) else return 0
+  loans_on(assets[at], debts)
+}
+
+spec fn covered_by_item(gift: Gift, lines: [DebtLine]) -> Money {
+  if gift.subject is :item(name) { covered_by(name, lines) } else { 0 }
+}
+
+// No covered part is among the loans of two gifts, so adding up their loans can't overflow.
+proof fn loans_count_once(gifts: [Gift], lines: [DebtLine]) {
+  require every name: Text { not is_given_twice(name, gifts) }
+  claim gifts.sum(gift => covered_by_item(gift, lines)) <= lines.sum(line => line.covered)
+
+  if lines.last() is some(last) {
+    earlier = lines[..lines.size - 1]
+    loans_count_once(gifts, earlier)
+    one_more_loan(gifts, earlier, last)
+  }
+}
+
+proof fn one_more_loan(gifts: [Gift], lines: [DebtLine], next: DebtLine) {
+  require every name: Text { not is_given_twice(name, gifts) }
+  claim gifts.sum(gift => covered_by_item(gift, lines + [next]))
+    == gifts.sum(gift => covered_by_item(gift, lines))
+      + if next.debt.security is some(name)
+          and gifts.count(gift => gift.subject == :item(name)) > 0 {
+            next.covered
+          } else {
+            0
+          }
+
+  if not gifts.is_empty() { one_more_loan(gifts[..gifts.size - 1], lines, next) }
 }
 
 fn check_items_given_once(gifts: [Gift]) fails Problem {
@@ -346,7 +505,11 @@ fn assess_all(
   gone_items: GoneItems,
   succession: Succession,
 ) -> List<Entitlement> fails Problem {
+  spec debts = debt_lines.map(line => line.debt)
+
   proved require assets.all_distinct(asset => asset.name)
+  proved require add_up_to_loans(debt_lines, debts, assets)
+  proved require not money.is_too_large(debt_lines.sum(line => line.covered))
   claim if succeeds {
     every entitlement in result {
       if entitlement.outcome.route() is some(route) { succession.can_hand_to(route.taker) }
@@ -356,7 +519,7 @@ fn assess_all(
   claim never panics
   claim if succeeds {
     result.size == gifts.size and every at, entitlement in result {
-      entitlement.is_for(gifts[at], assets, gone_items, succession.law)
+      entitlement.is_for(gifts[at], assets, debts, gone_items, succession.law)
     }
   }
 
@@ -377,7 +540,7 @@ fn assess_all(
   var entitlements = List<Entitlement>()
   for at, gift in gifts {
     invariant entitlements.size == at and every done, entitlement in entitlements {
-      entitlement.is_for(gifts[done], assets, gone_items, succession.law)
+      entitlement.is_for(gifts[done], assets, debts, gone_items, succession.law)
     }
 
     invariant every done in entitlements {
@@ -389,7 +552,7 @@ fn assess_all(
     }
 
     entitlement = assess(gift, assets_by_name, loans_by_name, gone_items, succession)
-    prove entitlement.is_for(gift, assets, gone_items, succession.law)
+    prove entitlement.is_for(gift, assets, debts, gone_items, succession.law)
     entitlements.push(entitlement)
   }
 
@@ -400,12 +563,14 @@ spec fn Entitlement.is_for(
   self,
   gift: Gift,
   assets: [Asset],
+  debts: [Debt],
   gone_items: GoneItems,
   law: Law,
 ) -> Bool {
-  is_valued_by(assets, gift.subject, @outcome, @due)
+  is_valued_by(assets, debts, gift.subject, @outcome, @due)
     and is_outcome_of(@outcome, gift, assets, gone_items, law)
-    and @due == due_for(gift, assets, gone_items, law)
+    and @due == due_for(gift, assets, debts, gone_items, law)
+    and @loans == loans_for(gift, assets, debts, law)
 }
 
 fn assess(
@@ -415,11 +580,17 @@ fn assess(
   gone_items: GoneItems,
   succession: Succession,
 ) -> Entitlement fails Problem {
+  proved require every name, asset in assets { (loans_by_name.get(name) else 0) <= asset.value }
   claim if succeeds {
     match gift.subject {
       :cash(amount) => is_worth(amount, false, result.outcome, result.due)
       :item(name) => assets.get(name) is some(asset)
-        and is_worth(asset.value, asset.is_gone, result.outcome, result.due)
+        and is_worth(
+          asset.value - (loans_by_name.get(name) else 0),
+          asset.is_gone,
+          result.outcome,
+          result.due,
+        )
     }
   }
 
@@ -480,8 +651,21 @@ fn line_for(
     succession.can_hand_to(route.taker)
   }
 
-  proved require paid <= entitlement.due
+  proved require paid <= entitlement.due and cleared <= entitlement.loans
+  proved require not money.is_too_large(paid + cleared)
   claim never panics
+  claim result.gift == gift
+    and result.outcome == entitlement.outcome
+    and result.ranked_in == ranked_in
+  claim result.due == entitlement.due
+    and result.reduction == entitlement.due - paid
+    and result.cleared == cleared
+  claim result.is_in_kind
+    == (gift.subject is :item(_) and result.outcome is :stands(_) and result.reduction == 0)
+  claim result.taken_on == if result.is_in_kind { entitlement.loans - cleared } else { 0 }
+  claim result.payout.amount == if result.outcome.route() is none { 0 } else { paid + cleared }
+  claim result.payout.adds_up() and result.payout.is_only_for(succession.family.survivors)
+  claim succession.law.is_paid_along(result.outcome.route(), result.payout)
 
   Entitlement { outcome, due, loans } = entitlement
   is_in_kind = gift.subject is :item(_) and outcome is :stands(_) and paid == due
