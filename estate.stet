@@ -107,6 +107,20 @@ export fn distribute(estate: Estate, rules: Rules) -> Distribution fails Problem
     gifts.are_cleared_in_full(result.gifts, rules.loans)
   }
 
+  // Neither the debts paid nor the reductions depend on clearing. proved.stet relies on these.
+  claim if succeeds {
+    debts.pay(result.estate_value, estate.debts, estate.assets, rules.debt_order) == result.debts
+  }
+
+  claim if succeeds {
+    demands = gifts.demands_of(result.gifts, rules.gift_order)
+    not money.is_too_large(demands.sum(demand => demand.amount))
+      and gifts.are_reduced_to(
+        result.gifts,
+        priority.pay(result.estate_value - result.debts_paid, demands),
+      )
+  }
+
   // No gift of an item pays more than the item's value, even counting the loans that pass with it.
   claim if succeeds {
     every line in result.gifts {

@@ -81,6 +81,12 @@ pub fn pay(
   claim never panics
   claim if succeeds { are_settled(result, gifts, rules) }
   claim if succeeds {
+    ranked = demands_of(result, rules.gift_order)
+    not money.is_too_large(ranked.sum(demand => demand.amount))
+      and are_reduced_to(result, priority.pay(fund, ranked))
+  }
+
+  claim if succeeds {
     are_cleared(result, assets, debts, rules.loans, succession.law)
   }
 
@@ -202,6 +208,7 @@ pub fn pay(
   prove every at, line in lines { line.payout.amount == payments[at] + cleared[at] }
   prove total_paid(lines) == payments.sum() + cleared.sum()
   prove lines.sum(line => line.due) == demands.sum(demand => demand.amount)
+  prove demands_of(lines, rules.gift_order) == demands
   lines
 }
 
@@ -251,6 +258,18 @@ pub spec fn are_settled(lines: [GiftLine], gifts: [Gift], rules: Rules) -> Bool 
         }
       }
     }
+}
+
+pub spec fn demands_of(lines: [GiftLine], order: [Text]) -> [Demand] {
+  lines.map(line => Demand {
+    rank: Size.of(order.find(line.ranked_in) else 0) else 0,
+    amount: line.due,
+  })
+}
+
+pub spec fn are_reduced_to(lines: [GiftLine], payments: [Amount]) -> Bool {
+  lines.size == payments.size
+    and every at, line in lines { line.due - line.reduction == payments[at] }
 }
 
 spec fn GiftLine.paid_of_due(self) -> Money { @payout.amount - @cleared }
