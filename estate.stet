@@ -222,6 +222,7 @@ export fn distribute(estate: Estate, rules: Rules) -> Distribution fails Problem
 
   // A case with a mistake is refused.
   claim if succeeds { is_sound }
+  claim if succeeds { estate.assets.all_distinct(asset => asset.name) }
 
   // Those claims are about calls that return, so this rules out a panic. The exceptions are inside
   // the searches that `graph` makes of the family tree, and in the checks of what it finds.
@@ -265,6 +266,9 @@ export fn distribute(estate: Estate, rules: Rules) -> Distribution fails Problem
     law.routes_lead_to_no_stranger(line.gift.destination, line.outcome.route(), line.payout)
   }
 
+  // Stating these apart keeps the proofs below short and steady.
+  prove every line in divided.shares { law.is_paid_along(line.route, line.payout) }
+    and every line in divided.heirs_at_law { heirs_law.is_paid_along(line.route, line.payout) }
   prove every line in divided.shares {
     law.has_no_stranger(line.share.destination, line.payout)
   } by {

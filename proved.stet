@@ -1,7 +1,8 @@
 // Claims that compare two calls. Nothing runs these functions.
 
 import ./estate { Estate, distribute }
-import ./src/gifts { Gift, demands_of }
+import ./src/gifts { Gift, demands_of, have_same_outcome }
+import ./src/law { Law }
 import ./src/remainder { ShareLine }
 import ./src/rules { Loans, Rules }
 import ./src/succession { AntiLapse }
@@ -25,6 +26,11 @@ pub fn heirs_rule_picks_nobody_in_will(
 
   before = distribute(estate, rules)
   after = distribute(estate, Rules { ..rules, heirs_anti_lapse: other })
+  spec law = Law { people: estate.people, anti_lapse: rules.anti_lapse, branching: rules.branching }
+  prove every at, line in before.gifts { line.outcome == after.gifts[at].outcome } by {
+    have_same_outcome(line, after.gifts[at], estate.assets, rules.gone_items, law)
+  }
+
   proof_only(
     have_same_routes(before.remainder.shares, after.remainder.shares)
       and before.gifts.map(line => line.outcome) == after.gifts.map(line => line.outcome)
@@ -51,7 +57,11 @@ pub fn clearing_cuts_no_debt_or_gift(
   after = distribute(Estate { ..estate, gifts }, Rules { ..rules, loans })
   prove before.debts == after.debts
   prove before.estate_value == after.estate_value and before.debts_paid == after.debts_paid
-  prove every at, line in before.gifts { line.outcome == after.gifts[at].outcome }
+  spec law = Law { people: estate.people, anti_lapse: rules.anti_lapse, branching: rules.branching }
+  prove every at, line in before.gifts { line.outcome == after.gifts[at].outcome } by {
+    have_same_outcome(line, after.gifts[at], estate.assets, rules.gone_items, law)
+  }
+
   prove every at, line in before.gifts { line.due == after.gifts[at].due }
   prove every at, line in before.gifts { line.ranked_in == after.gifts[at].ranked_in }
   prove demands_of(before.gifts, rules.gift_order) == demands_of(after.gifts, rules.gift_order)
