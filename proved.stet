@@ -28,6 +28,7 @@ pub fn heirs_rule_picks_nobody_in_will(
   after = distribute(estate, Rules { ..rules, heirs_anti_lapse: other })
   spec law = Law { people: estate.people, anti_lapse: rules.anti_lapse, branching: rules.branching }
   prove every at, line in before.gifts { line.outcome == after.gifts[at].outcome } by {
+    // Both calls decide each gift by the will's own law.
     have_same_outcome(line, after.gifts[at], estate.assets, rules.gone_items, law)
   }
 
