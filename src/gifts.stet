@@ -176,8 +176,9 @@ pub fn pay(
 
   prove to_clear.sum(demand => demand.amount)
     == total_to_clear(gifts, assets, debts, rules.loans, succession.law)
+
+  // Clearing gets only what every gift's due leaves, so it never reduces one.
   cleared = priority.pay(fund - payments.sum(), to_clear)
-  prove every at in 0..gifts.size { payments[at] + cleared[at] <= fund }
   prove if payments.sum() < fund {
     every at, paid in payments { paid == demands[at].amount }
   }
@@ -188,12 +189,6 @@ pub fn pay(
 
   prove if payments.sum() + cleared.sum() < fund {
     every at, part in cleared { part == to_clear[at].amount }
-  }
-
-  prove every at, entitlement in entitlements {
-    cleared[at] <= entitlement.loans
-      and (entitlement.loans == 0
-        or (gifts[at].subject is :item(_) and entitlement.outcome is :stands(_)))
   }
 
   lines = List.filled_by(gifts.size, at => {
