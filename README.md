@@ -4,15 +4,19 @@ A library for Rust programs, written in Stet. It works out what each beneficiary
 shrink an estate, named items are gone or an heir has died first.
 
 You pass in the assets, the debts, a family tree, the will's gifts and the rules that apply, and
-`distribute` does four things:
+`distribute` does five things:
 
-1. It pays the debts, class by class.
+1. It pays the debts. A debt may name an asset as its `security`, and the part that the asset covers
+   is paid first. The rest are paid class by class.
 2. It redirects a gift whose beneficiary died first: to a substitute that the will names, or else to
    their descendants if the rules say so (anti-lapse), or else back into the estate. A gift of an
    item that's gone fails or becomes cash, which ranks in the gift's own class or in one that you
    name, as in `GoneItems::CashInstead(CashRank::InClass("cash".into()))`.
-3. It reduces the gifts that stand, if it must, starting with the least protected class.
-4. It divides the remainder by the will's shares, and a family's share by branch. What the will
+3. It reduces the gifts that stand, if it must, starting with the least protected class. An item
+   counts at its net value, which is its value less the loans that it covers.
+4. It clears an item's loans from what's left, if the rules' `loans` is `Loans::EstateClears`. A
+   gift's own `loans` overrides that either way. Whoever gets the item takes on what isn't cleared.
+5. It divides the remainder by the will's shares, and a family's share by branch. What the will
    doesn't dispose of goes to the heirs at law that you name, who have an anti-lapse rule of their
    own.
 
@@ -95,13 +99,24 @@ These hold for every distribution that `distribute` returns:
 
 - Debts paid and the beneficiaries' totals add up to the estate's value, to the cent. Each total is
   the sum of that person's portions.
-- While any debt is unpaid, every beneficiary's total is zero. A class of debt gets nothing while an
-  earlier one is short.
+- A debt's covered part is its amount, or what the debts listed before it leave of its security's
+  value if that's less. It's always paid. No asset covers more than it's worth, and one that's gone
+  covers nothing.
+- While any debt is unpaid, every beneficiary's total is zero. A class of debt gets only its covered
+  parts while an earlier one is short.
 - Each gift ranks in its own class, unless it became cash for a gone item and the rules name a class
   for that. Its working keeps the gift as given, and says where it ranked. The next two rules go by
   that class.
 - A gift is reduced only when the remainder and every class below it get nothing.
 - Debts or gifts of one class are paid in proportion, give or take a cent each, and none is overpaid.
+  That goes by a debt's uncovered part, and by a gift's net value before any clearing.
+- Loans are cleared only where the gift says so, or says nothing and the rules do. None is cleared
+  while any gift is reduced, and the remainder gets nothing until they all are. They're cleared in
+  proportion, give or take a cent each.
+- The takers of an item in kind take on just its uncleared loans, and nobody takes on any other. No
+  gift of an item pays more than the item's value, even counting what's taken on.
+- Change only what the rules and the gifts say of loans, and if the case is still accepted, each
+  creditor is paid the same and each gift is reduced by the same.
 - Where a gift or a share passes to descendants, their portions add up to exactly what it pays. Each
   step down the tree splits its amount into branches that are equal to within a cent.
 - Only survivors receive anything.
@@ -112,7 +127,7 @@ These hold for every distribution that `distribute` returns:
 - Change only the will's anti-lapse rule, and if the case is still accepted, each heir at law's
   share has the same taker. Change only the heirs' rule, and so does each gift and share in the will.
 - A gift stands, lapses, fails as gone or becomes cash just as the rules say. One that doesn't fail
-  is due at its full value. An item is handed over in kind just when it stands and isn't reduced.
+  is due at its net value. An item is handed over in kind just when it stands and isn't reduced.
 - A family's portions are where its descents end. The first descent divides the whole payout, each
   has one branch for each head that the branching rule gives, and all that reaches a head who died
   first is divided in turn, in one descent. Only living descendants of that family receive any of
@@ -124,13 +139,13 @@ These hold for every distribution that `distribute` returns:
 
 These hold for every case that's passed in:
 
-- A case that has no mistake is accepted, if nothing is left after the debts and gifts, or the will
-  disposes of the whole remainder, or an heir at law can take. The mistakes are every `Problem` but
-  `NoHeir`.
+- A case that has no mistake is accepted, if nothing is left after the debts, gifts and clearing, or
+  the will disposes of the whole remainder, or an heir at law can take. The mistakes are every
+  `Problem` but `NoHeir`.
 - A refusal for a mistake names one that the case really has, and a case that has one is never
   accepted.
-- `NoHeir` is given only if money is left after the debts and gifts, the will has no share or one
-  that fails, and no heir at law can take.
+- `NoHeir` is given only if money is left after the debts, gifts and clearing, the will has no share
+  or one that fails, and no heir at law can take.
 - Nothing panics, outside the `graph` package's searches of the family tree and the checks of what
   they find.
 
@@ -151,6 +166,7 @@ call ends, or that it has enough memory.
   on generated ones of eight.
 - That the searches of the tree don't panic, and that a call ends. Those are tried on the largest
   amounts, on families 100,000 wide or deep, and on 200,000 gifts, which take about two seconds.
+  100,000 secured debts take about one, on one asset or on an asset each.
 - The wording of each refusal, and the Rust caller, including on a closed pipe or a full disk.
 
 Every field of the distribution is also compared with a plain model, on generated estates.
