@@ -1,7 +1,11 @@
 # Notes
 
 ## Open questions about the spec
-None.
+- **What should an advance that's more than its share's part do?** Taking it off would pay a negative
+  amount, against rule 5, and refusing the case would break rule 8. So for now that share pays 0.00,
+  nothing is paid back, and the others divide without it. If 30,000.00 is left equally to Ann, Sam
+  and Tom, and Ann's advance is 60,000.00, she gets 0.00 and they get 15,000.00 each. Her working
+  still gives all 60,000.00 as counted. Is that right, or should it give only the part that was used?
 
 ## Rules that must always hold
 1. **Every cent is accounted for.** Debts paid and gifts distributed equal the estate's value.
@@ -25,6 +29,9 @@ None.
     it's worth.
 11. **Clearing costs only the remainder.** Clearing a loan never changes what a creditor is paid, or
     how much any gift is reduced. No gift of an item pays more than the item's value.
+12. **An advance only moves money between shares.** It never changes what a creditor is paid, what a
+    gift pays, or who takes a share. It's no part of the estate's value, the remainder's amount or
+    anyone's total.
 
 ## Other rules
 - The adviser chooses the order of debts, the order of gifts, an anti-lapse rule for the will and
@@ -49,6 +56,16 @@ None.
   sum once.
 - A loan left uncleared isn't a reduction. The takers of an item in kind take it on, and the working
   gives one figure for all of them. Nobody takes on anything from a gift that's reduced or fails.
+- A share of the remainder, or an heir at law's share, may give an advance, which is 0.00 by default.
+  All of it counts if the share has a taker, whoever that is, and none if the share fails.
+- The advances that count on the will's shares are added to the remainder, that sum is divided by the
+  weights, and each share's advance comes off its part. A family divides what the share then pays.
+  A failed share that goes to the heirs at law passes on its part of the same sum.
+- The heirs at law divide what reaches them in the same way, with their own advances only. Those
+  count even if nothing reaches them.
+- If that division, odd cents included, would pay a share less than 0.00, every share whose advance is
+  more than its exact part drops out, with its weight and its advance. That shrinks the other parts,
+  so more may drop out in turn. Those pay 0.00 and keep their takers, and the rest divide as above.
 - Names match exactly, including case and spaces. Every name and class is checked, even one in a
   gift that fails, or in a substitute or a rule that isn't needed.
 - A case that has several mistakes is refused for one of them.
@@ -80,8 +97,11 @@ None.
 - Someone whose gift or share comes to 0.00 is still listed, and so is an heir at law who isn't
   needed. Nobody is listed for a gift or a share that fails.
 - Amounts are in one currency with two decimal places. The assets, the debts and the gifts that stand
-  may each add up to 2^63 - 1 cents. A gift of an item counts toward that at its net value.
+  may each add up to 2^63 - 1 cents. A gift of an item counts toward that at its net value. The
+  estate's value and all the advances, counted or not, may together add up to the same limit.
 - The printed worksheet shows a secured debt's asset and covered part, even if that's 0.00. It shows
   what a gift has cleared, and what its takers take on, only where the amount isn't 0.00.
+- It shows what was counted against a share, unless that's 0.00. It lists the heirs at law, and so
+  their advances, only if something reaches them.
 - If writing the worksheet fails, as on a full disk or a closed pipe, the caller gives the reason in
   one line on standard error, and exits with 1. It exits with 1 even if it can't write that line.
