@@ -252,6 +252,7 @@ export fn distribute(estate: Estate, rules: Rules) -> Distribution fails Problem
 
   gifts_paid = gift_lines.sum(line => line.payout.amount)
 
+  remainder.check_advances(estate_value, estate.remainder, rules.heirs_at_law)
   left = estate_value - debts_paid - gifts_paid
   divided = remainder.divide(
     left, estate.remainder, rules.failed_shares, rules.heirs_at_law, succession, heirs_succession,

@@ -5,7 +5,7 @@ import ./money { Amount }
 // A reason to refuse a case. A name has to match exactly, so that a slip of the pen can't quietly
 // make a gift fail.
 pub type Problem =
-  // The assets, the debts or the gifts add up to more than 2^63 - 1 cents.
+  // The assets with the advances, or the debts, or the gifts add up to more than 2^63 - 1 cents.
   | too_large
   | asset_listed_twice(Text)
   // A gift or a debt names an item that isn't among the assets. An item that's gone is listed too.

@@ -1,5 +1,6 @@
 // Divides what's left after the debts and the gifts.
 
+import ./advances { Stake }
 import ./law { Law }
 import ./money { Amount, Money }
 import ./payout { Payout }
@@ -9,7 +10,13 @@ import ./succession { Destination, Route, Succession }
 pub type Weight = Int where it >= 1
 
 // A share of the remainder. Weights are relative, so 2 and 1 mean two thirds and one third.
-pub data Share { label: Text, weight: Weight, destination: Destination }
+pub data Share {
+  label: Text,
+  weight: Weight,
+  destination: Destination,
+  // What was handed over in life. It counts against the share, whoever takes that.
+  advance: Amount = 0,
+}
 
 // What becomes of a share of the remainder that nobody can take.
 pub type FailedShares =
@@ -18,7 +25,14 @@ pub type FailedShares =
   | to_heirs_at_law
 
 // The working for one share. It has no route, and pays nothing, if nobody can take it.
-pub data ShareLine { share: Share, route: Route?, payout: Payout }
+pub data ShareLine {
+  share: Share,
+  route: Route?,
+  // The whole of its advance, or 0 if it failed. An advance that's more than the share's part isn't
+  // paid back.
+  counted: Amount,
+  payout: Payout,
+}
 
 // The working for the remainder.
 pub data Remainder {
@@ -28,6 +42,13 @@ pub data Remainder {
   // The part that the will's shares don't dispose of, which the heirs at law take.
   undisposed: Amount,
   heirs_at_law: List<ShareLine>,
+}
+
+// Refuses advances that can't all be added to the estate's value, whether or not they count.
+pub fn check_advances(estate_value: Amount, shares: [Share], heirs_at_law: [Share]) fails Problem {
+  by_will = money.total(shares.map(share => share.advance))
+  by_law = money.total(heirs_at_law.map(share => share.advance))
+  _ = money.total([estate_value, by_will, by_law])
 }
 
 pub fn divide(
@@ -211,21 +232,20 @@ fn share_out(
   }
 
   routes = shares.map(share => succession.route(share.destination))
-  weights = List.filled_by(shares.size, at => {
-    if routes[at] is none and failed_shares is :to_other_shares {
-      0
-    } else {
-      Int(shares[at].weight)
-    }
+  stakes = List.filled_by(shares.size, at => match (routes[at], failed_shares) {
+    (some(_), _) => Stake { weight: shares[at].weight, advance: shares[at].advance }
+    (none, :to_heirs_at_law) => Stake { weight: shares[at].weight, advance: 0 }
+    (none, :to_other_shares) => Stake { weight: 0, advance: 0 }
   })
 
   prove every at, share in shares {
-    weights[at] == counted_weight(share, failed_shares, succession.law)
+    stakes[at].weight == counted_weight(share, failed_shares, succession.law)
   }
 
-  prove weights.sum() == shares.sum(share => counted_weight(share, failed_shares, succession.law))
-  parts: List<Amount> = if weights.any(weight => weight > 0) {
-    money.split(amount, weights)
+  prove stakes.sum(stake => stake.weight)
+    == shares.sum(share => counted_weight(share, failed_shares, succession.law))
+  parts: List<Amount> = if stakes.any(stake => stake.weight > 0) {
+    advances.split(amount, stakes)
   } else {
     List.filled(shares.size, Amount(0))
   }
@@ -248,6 +268,7 @@ fn line_for(share: Share, route: Route?, part: Amount, succession: Succession) -
   proved require if route is some(found) { succession.can_hand_to(found.taker) }
   claim never panics
 
-  Route { taker, .. } = route else return ShareLine { share, route, payout: payout.nothing() }
-  ShareLine { share, route, payout: succession.hand_over(part, taker) }
+  Route { taker, .. } = route
+    else return ShareLine { share, route, counted: 0, payout: payout.nothing() }
+  ShareLine { share, route, counted: share.advance, payout: succession.hand_over(part, taker) }
 }

@@ -46,6 +46,18 @@ test "they agree when many items are given with loans on them" (seed: u64) {
   }
 }
 
+// With no debts or gifts there's usually a remainder, which the advances may or may not exceed.
+test "they agree when shares have advances" (seed: u64) {
+  var rng = random.new(seed)
+  for _ in 0..10 {
+    var rules = some_rules(edit rng), case = some_estate(edit rng, 1)
+    case.remainder = some_advanced_shares(edit rng)
+    rules.heirs_at_law = some_advanced_shares(edit rng)
+    _ = agreed_distribution(case, rules)
+    _ = agreed_distribution(Estate { ..case, debts: [], gifts: [] }, rules)
+  }
+}
+
 // Following each line on its own rounds differently where lines meet, so this uses an amount that
 // every generation of eight people divides exactly.
 test "they agree when people inherit through several parents" (seed: u64, branching: Branching) {
@@ -192,6 +204,13 @@ fn some_shares(edit rng: Rng) -> List<Share> {
   List.filled_by(rng.below(4), _ => {
     Share { label: "", weight: 1 + rng.below(3), destination: some_destination(edit rng) }
   })
+}
+
+fn some_advanced_shares(edit rng: Rng) -> List<Share> {
+  var shares = some_shares(edit rng)
+  shares.append(some_shares(edit rng))
+  for edit share in shares { share.advance = some_amount(edit rng) }
+  shares
 }
 
 fn some_destination(edit rng: Rng) -> Destination {

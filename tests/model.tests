@@ -182,23 +182,49 @@ fn pay_shares(
   rules: Rules,
 ) -> List<ShareLine> {
   var lines = shares.map(share => {
-    ShareLine { share, route: route_for(share.destination, people, rules), payout: nothing() }
+    route = route_for(share.destination, people, rules)
+    ShareLine {
+      share,
+      route,
+      counted: if route is none { 0 } else { share.advance },
+      payout: nothing(),
+    }
   })
 
-  var counted = List<Int>()
+  var sharing = List<Int>()
   for at, line in lines {
-    if keeps_failed or line.route is not none { counted.push(at) }
+    if keeps_failed or line.route is not none { sharing.push(at) }
   }
 
-  if counted.is_empty() { return lines }
-  for nth, part in split(left, counted.map(at => Int(shares[at].weight))) {
-    edit line = lines[counted[nth]]
+  if sharing.is_empty() { return lines }
+  if parts_less_advances(left, sharing.map(at => lines[at])).any(part => part < 0) {
+    while first_overdrawn(left, sharing.map(at => lines[at])) is some(nth) {
+      _ = sharing.remove(nth)
+    }
+  }
+
+  parts = parts_less_advances(left, sharing.map(at => lines[at]))
+  for at, edit line in lines {
     route = line.route else continue
+    part = if sharing.find(at) is some(nth) { parts[nth] } else { 0 }
     line.payout = payout_for(route.taker, part, people, rules)
     left -= part
   }
 
   lines
+}
+
+fn parts_less_advances(cents: Int, lines: [ShareLine]) -> List<Int> {
+  sum = cents + lines.sum(line => line.counted.units)
+  var parts = split(sum, lines.map(line => Int(line.share.weight)))
+  for at, line in lines { parts[at] -= line.counted.units }
+  parts
+}
+
+fn first_overdrawn(cents: Int, lines: [ShareLine]) -> Int? {
+  sum = cents + lines.sum(line => line.counted.units)
+  weights = lines.sum(line => Int(line.share.weight))
+  lines.find_where(line => line.counted.units * weights > sum * line.share.weight)
 }
 
 fn route_for(destination: Destination, people: [Person], rules: Rules) -> Route? {

@@ -108,7 +108,7 @@ pub fn cash(label: &str, amount: &str, destination: Destination) -> Gift {
 }
 
 pub fn share(label: &str, weight: i64, destination: Destination) -> Share {
-    Share { label: label.into(), weight, destination }
+    Share::with_defaults(label.into(), weight, destination)
 }
 
 fn names(names: &[&str]) -> Vec<String> {

@@ -1,5 +1,5 @@
-use adviser::sample::{self, debt, money};
-use stet_estate::{distribute, stet, Problem};
+use adviser::sample::{self, debt, money, share, to};
+use stet_estate::{distribute, stet, Problem, Share};
 
 #[test]
 fn the_sample_estate_pays_its_debts() {
@@ -27,6 +27,19 @@ fn a_negative_amount_is_rejected_before_anything_runs() {
         panic!("the amount should have been rejected");
     };
     assert_eq!(error.kind, stet::ErrorKind::InvalidArgument);
+}
+
+#[test]
+fn a_negative_advance_is_rejected_even_on_a_share_that_fails() {
+    for is_at_law in [false, true] {
+        let (mut estate, mut rules) = (sample::estate(), sample::rules());
+        let shares = if is_at_law { &mut rules.heirs_at_law } else { &mut estate.remainder };
+        shares.push(Share { advance: money("-0.01"), ..share("", 1, to("Tom")) });
+        let Err(stet::Error::Call(error)) = distribute(&estate, &rules) else {
+            panic!("the advance should have been rejected");
+        };
+        assert_eq!(error.kind, stet::ErrorKind::InvalidArgument);
+    }
 }
 
 #[test]
