@@ -77,6 +77,9 @@ fn shares(out: &mut Formatter, lines: &[ShareLine]) -> fmt::Result {
     for line in lines {
         let outcome = line.route.as_ref().map_or("fails".into(), describe);
         row(out, 1, &format!("{}: {outcome}", line.share.label), line.payout.amount)?;
+        if line.counted > ZERO {
+            writeln!(out, "    {} counted as an advance", line.counted)?;
+        }
         descents(out, &line.payout)?;
     }
     Ok(())

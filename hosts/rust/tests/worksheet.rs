@@ -1,10 +1,10 @@
-use adviser::sample::{self, asset, cash, debt, item, share, to};
+use adviser::sample::{self, asset, cash, debt, item, money, share, to};
 use adviser::worksheet::Worksheet;
 use std::ffi::OsStr;
 use std::io::{self, Write};
 use std::os::unix::ffi::OsStrExt;
 use std::process::{Command, Output, Stdio};
-use stet_estate::{distribute, CashRank, Debt, Estate, GoneItems, Loans, Rules};
+use stet_estate::{distribute, CashRank, Debt, Estate, GoneItems, Loans, Rules, Share};
 
 fn adviser(arguments: &[impl AsRef<OsStr>]) -> Output {
     Command::new(env!("CARGO_BIN_EXE_adviser")).args(arguments).output().unwrap()
@@ -87,6 +87,35 @@ fn the_worksheet_names_a_security_that_covers_nothing() {
     estate.assets[0].is_gone = true;
     let text = worksheet_for(&estate, Loans::EstateClears);
     assert!(text.contains("secured on flat, with 0.00 covered\n    50000.00 is unpaid"), "{text}");
+}
+
+fn advanced(label: &str, name: &str, advance: &str) -> Share {
+    Share { advance: money(advance), ..share(label, 1, to(name)) }
+}
+
+fn savings_left_to(remainder: Vec<Share>) -> Estate {
+    let assets = vec![asset("savings", "90000.00")];
+    Estate { assets, debts: vec![], gifts: vec![], remainder, ..sample::estate() }
+}
+
+#[test]
+fn the_worksheet_shows_an_advance_under_its_own_share() {
+    let mut estate = savings_left_to(vec![
+        advanced("1", "Ann", "30000.00"),
+        share("2", 1, to("Sam")),
+        share("3", 1, to("Tom")),
+    ]);
+    estate.people.iter_mut().find(|person| person.name == "Tom").unwrap().survived = true;
+    assert_eq!(worksheet_for(&estate, Loans::PassWithItem), include_str!("advance.txt"));
+}
+
+#[test]
+fn the_worksheet_shows_the_advance_of_an_heir_at_law_but_not_of_a_failed_share() {
+    let estate = savings_left_to(vec![advanced("1", "Tom", "6000.00")]);
+    let rules = Rules { heirs_at_law: vec![advanced("Son", "Bob", "4000.00")], ..sample::rules() };
+    let text = Worksheet(&distribute(&estate, &rules).unwrap()).to_string();
+    assert!(text.contains("\n    4000.00 counted as an advance\n    Dee, through Bob"), "{text}");
+    assert_eq!(text.matches("advance").count(), 1);
 }
 
 #[test]
