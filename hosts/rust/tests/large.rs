@@ -3,7 +3,7 @@
 use adviser::sample::{self, alive, asset, cash, dead, debt, item, money, share, to};
 use stet_estate::{
     distribute, AntiLapse, Asset, Branching, CashRank, Debt, Distribution, Estate, GoneItems,
-    Loans, Money, Person, Rules,
+    Loans, Money, Person, Rules, Share,
 };
 
 const MANY: usize = 100_000;
@@ -94,6 +94,31 @@ fn many_loans_on_an_asset_each() {
     let cleared: i64 = result.gifts.iter().map(|line| line.cleared.units()).sum();
     assert_eq!(Money::from_units(cleared), money("35000.01"));
     assert_eq!(result.gifts.iter().filter(|line| line.is_in_kind).count(), MANY + 2);
+}
+
+/// Leaves `cents` to Sam in equal shares, one for each advance, and returns what each share pays.
+fn paid_after_advances(cents: i64, advances: impl Iterator<Item = i64>) -> Vec<i64> {
+    let mut estate = family_estate(vec![alive("Sam", &[])]);
+    estate.assets[0].value = Money::from_units(cents);
+    estate.remainder = advances
+        .map(|advance| Share { advance: Money::from_units(advance), ..share("", 1, to("Sam")) })
+        .collect();
+
+    let result = distributed(&estate, &sample::rules());
+    result.remainder.shares.iter().map(|line| line.payout.amount.units()).collect()
+}
+
+#[test]
+fn many_advances_that_drop_out_in_turn() {
+    let paid = paid_after_advances(600, (0..).step_by(100).take(MANY));
+    assert_eq!(paid[..3], [300, 200, 100]);
+}
+
+/// Odd cents make up all of these advances but the last, however many of them have dropped out.
+#[test]
+fn many_advances_that_are_less_than_a_cent_too_large() {
+    let paid = paid_after_advances(1, (0..MANY).map(|number| if number == 0 { 0 } else { 2 }));
+    assert_eq!(paid[0], 1);
 }
 
 #[test]
