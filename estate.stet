@@ -173,20 +173,28 @@ export fn distribute(estate: Estate, rules: Rules) -> Distribution fails Problem
     }
   }
 
-  // Each share of the remainder has the taker and the fraction that the will and the rules give it.
+  // Each share of the remainder has the taker and the part that the will and the rules give it,
+  // less its advance.
   claim if succeeds {
     result.remainder.is_divided_by(
       estate.remainder, rules.failed_shares, rules.heirs_at_law, law, heirs_law,
     )
   }
 
-  // A share whose first choice can take gets at least the will's fraction, to within a cent.
+  // A share whose first choice can take gets at least the will's fraction, to within a cent,
+  // counting its own advance.
   claim if succeeds {
     every line in result.remainder.shares {
       if law.can_take(line.share.destination.to) {
         line.is_paid_at_least(result.remainder.amount, estate.remainder)
       }
     }
+  }
+
+  // Nobody is paid from the remainder to end up ahead of another share, counting their advances.
+  claim if succeeds {
+    remainder.favor_nobody(result.remainder.shares)
+      and remainder.favor_nobody(result.remainder.heirs_at_law)
   }
 
   // Each payout goes where its route says, and a family's is worked down branch by branch.
@@ -313,12 +321,18 @@ spec fn has_mistake(estate: Estate, rules: Rules, law: Law, problem: Problem) ->
     or gifts.have_mistake(estate.gifts, estate.assets, estate.debts, rules, law, problem)
     or remainder.have_mistake(estate.remainder, law, problem)
     or remainder.have_mistake(rules.heirs_at_law, law, problem)
+    or (problem is :too_large
+      and remainder.have_too_large_advances(value_of(estate), estate.remainder, rules.heirs_at_law))
+}
+
+spec fn value_of(estate: Estate) -> Money {
+  estate.assets.filter(asset => not asset.is_gone).sum(asset => asset.value)
 }
 
 // The estate's value, less the debts, the gifts that don't fail and the loans to be cleared. It may
 // be negative.
 spec fn value_left(estate: Estate, rules: Rules, law: Law) -> Money {
-  estate.assets.filter(asset => not asset.is_gone).sum(asset => asset.value)
+  value_of(estate)
     - estate.debts.sum(debt => debt.amount)
     - gifts.total_due(estate.gifts, estate.assets, estate.debts, rules.gone_items, law)
     - gifts.total_to_clear(estate.gifts, estate.assets, estate.debts, rules.loans, law)

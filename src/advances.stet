@@ -1,5 +1,7 @@
 // Splits an amount by weight, counting what each share was already given in life.
 
+part proofs/advances
+
 import ./money { Amount, Money }
 
 // What a share brings to a division.
@@ -10,13 +12,103 @@ const dropped_out = Stake { weight: 0, advance: 0 }
 // Returns what each stake is paid, which is its part of `amount` and all the advances, less its own
 // advance. Nobody pays anything back, so a stake whose part is too small for that drops out.
 pub fn split(amount: Amount, stakes: [Stake]) -> List<Amount> {
-  split_among_all(amount, stakes)
-    else split_among_all(amount, drop_overdrawn(amount, stakes))
-    else panic("no advance that's left is more than its part")
+  proved require can_split(amount, stakes)
+  claim never panics
+  claim result.size == stakes.size and result.sum() == amount
+  claim are_parts(result, amount, stakes)
+    or (has_overdrawn(amount, stakes) and are_parts(result, amount, still_sharing(amount, stakes)))
+  claim are_fair(result, amount, stakes)
+
+  if split_among_all(amount, stakes) is some(payments) {
+    proof parts_are_fair(payments, amount, stakes, stakes)
+    return payments
+  }
+
+  sharing = drop_overdrawn(amount, stakes)
+  payments = split_among_all(amount, sharing) else panic("the overdrawn stakes have dropped out")
+  proof parts_are_fair(payments, amount, stakes, sharing)
+  payments
+}
+
+pub spec fn total_weight(stakes: [Stake]) -> Int { stakes.sum(stake => stake.weight) }
+
+pub spec fn total_advanced(stakes: [Stake]) -> Money { stakes.sum(stake => stake.advance) }
+
+spec fn can_split(amount: Amount, stakes: [Stake]) -> Bool {
+  total_weight(stakes) > 0 and not money.is_too_large(amount + total_advanced(stakes))
+}
+
+// Whether `paid` and its advance make up its part of `amount` and all the advances, to within a
+// cent.
+pub spec fn Stake.gets_its_part(self, paid: Amount, amount: Amount, stakes: [Stake]) -> Bool {
+  money.is_in_proportion(
+    paid + @advance,
+    amount + total_advanced(stakes),
+    @weight,
+    total_weight(stakes),
+  )
+}
+
+spec fn are_parts(payments: [Amount], amount: Amount, stakes: [Stake]) -> Bool {
+  payments.size == stakes.size
+    and every at, paid in payments { stakes[at].gets_its_part(paid, amount, stakes) }
+}
+
+// Whether each stake has at least its fraction of `amount`, counting its advance, and none is paid
+// anything that puts it ahead of another. Both allow for odd cents.
+spec fn are_fair(payments: [Amount], amount: Amount, stakes: [Stake]) -> Bool {
+  payments.size == stakes.size
+    and every at, stake in stakes {
+      ((payments[at] + stake.advance).units + 1) * total_weight(stakes)
+        > amount.units * stake.weight
+    }
+    and every at, stake in stakes {
+      every other_at, other in stakes {
+        if payments[at] > 0 {
+          money.is_no_better_paid(
+            payments[at] + stake.advance,
+            Money.units(stake.weight),
+            payments[other_at] + other.advance,
+            Money.units(other.weight),
+          )
+        }
+      }
+    }
+}
+
+// Whether its advance is more than its exact part of `amount` and the advances of `stakes`.
+spec fn Stake.is_overdrawn(self, amount: Amount, stakes: [Stake]) -> Bool {
+  @advance.units * total_weight(stakes) > (amount + total_advanced(stakes)).units * @weight
+}
+
+pub spec fn has_overdrawn(amount: Amount, stakes: [Stake]) -> Bool {
+  any stake in stakes { stake.is_overdrawn(amount, stakes) }
+}
+
+// A stake drops out just if `amount` is too little to bring the others level with it, weight for
+// weight.
+pub spec fn still_sharing(amount: Amount, stakes: [Stake]) -> [Stake] {
+  stakes.map(stake => if stake.lead_over(stakes) > amount.units * stake.weight {
+    Stake { weight: 0, advance: 0 }
+  } else {
+    stake
+  })
+}
+
+// The cents that would bring every stake up to this one's level, times its weight.
+spec fn Stake.lead_over(self, stakes: [Stake]) -> Int {
+  stakes.sum(other => max(0, @advance.units * other.weight - other.advance.units * @weight))
 }
 
 // Returns none if a stake would be paid less than nothing.
 fn split_among_all(amount: Amount, stakes: [Stake]) -> List<Amount>? {
+  proved require can_split(amount, stakes)
+  claim never panics
+  claim match result {
+    some(payments) => payments.sum() == amount and are_parts(payments, amount, stakes)
+    none => has_overdrawn(amount, stakes)
+  }
+
   parts = money.split(pool_of(amount, stakes), stakes.map(stake => stake.weight))
   for at, stake in stakes {
     if stake.advance > parts[at] { return none }
@@ -29,8 +121,15 @@ fn split_among_all(amount: Amount, stakes: [Stake]) -> List<Amount>? {
 // by exact parts, which settle in a few dozen passes at most. Rounded ones could take a pass a
 // stake.
 fn drop_overdrawn(amount: Amount, stakes: [Stake]) -> List<Stake> {
+  proved require can_split(amount, stakes)
+  claim never panics
+  claim result == still_sharing(amount, stakes) and result == after_pass(amount, stakes, result)
+  claim can_split(amount, result) and not has_overdrawn(amount, result)
+
   var sharing = copy stakes
   loop {
+    invariant are_some_of(sharing, stakes) and can_split(amount, sharing)
+
     pool = pool_of(amount, sharing)
     all_weights = sharing.sum(stake => i128(stake.weight))
     next = stakes.map(stake => {
@@ -38,11 +137,21 @@ fn drop_overdrawn(amount: Amount, stakes: [Stake]) -> List<Stake> {
       if stake.advance.units > part { dropped_out } else { stake }
     })
 
-    if next == sharing { return sharing }
+    prove next == after_pass(amount, stakes, sharing)
+    proof one_stake_stays(amount, stakes, sharing)
+    if next == sharing {
+      proof passes_end_level(amount, stakes, sharing)
+      return sharing
+    }
+
     sharing = next
   }
 }
 
 fn pool_of(amount: Amount, stakes: [Stake]) -> Amount {
+  proved require can_split(amount, stakes)
+  claim never panics
+  claim result == amount + total_advanced(stakes)
+
   amount + stakes.sum(stake => stake.advance)
 }

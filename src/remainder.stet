@@ -46,10 +46,20 @@ pub data Remainder {
 
 // Refuses advances that can't all be added to the estate's value, whether or not they count.
 pub fn check_advances(estate_value: Amount, shares: [Share], heirs_at_law: [Share]) fails Problem {
+  claim never panics
+  claim fails == have_too_large_advances(estate_value, shares, heirs_at_law)
+  claim if fails problem { problem is :too_large }
+
   by_will = money.total(shares.map(share => share.advance))
   by_law = money.total(heirs_at_law.map(share => share.advance))
   _ = money.total([estate_value, by_will, by_law])
 }
+
+pub spec fn have_too_large_advances(value: Money, shares: [Share], heirs_at_law: [Share]) -> Bool {
+  money.is_too_large(value + total_advanced(shares) + total_advanced(heirs_at_law))
+}
+
+spec fn total_advanced(shares: [Share]) -> Money { shares.sum(share => share.advance) }
 
 pub fn divide(
   amount: Amount,
@@ -60,6 +70,7 @@ pub fn divide(
   heirs_succession: Succession,
 ) -> Remainder fails Problem {
   proved require identical(heirs_succession.family, succession.family)
+  proved require not have_too_large_advances(amount, shares, heirs_at_law)
   claim if succeeds {
     result.amount == amount
       and total_paid(result.shares) + result.undisposed == amount
@@ -82,6 +93,17 @@ pub fn divide(
     }
   }
 
+  claim if succeeds {
+    every line in result.shares { succession.law.is_paid_along(line.route, line.payout) }
+      and every line in result.heirs_at_law {
+        heirs_succession.law.is_paid_along(line.route, line.payout)
+      }
+  }
+
+  claim if succeeds {
+    favor_nobody(result.shares) and favor_nobody(result.heirs_at_law)
+  }
+
   claim if fails problem {
     match problem {
       :no_heir(unclaimed) => can_go_unclaimed(
@@ -101,7 +123,6 @@ pub fn divide(
   }
 
   (share_lines, undisposed) = share_out(amount, shares, failed_shares, succession)
-  proof no_share_shrinks(share_lines, amount, shares, failed_shares, succession.law)
   (heir_lines, unclaimed) = share_out(undisposed, heirs_at_law, :to_other_shares, heirs_succession)
   if unclaimed > 0 { fail :no_heir(unclaimed) }
 
@@ -127,7 +148,8 @@ pub spec fn Remainder.is_divided_by(
 }
 
 // Whether there's a line for each share, with the route that the will and the rules give it, and
-// each one that somebody can take is paid its fraction of `amount`.
+// each one that somebody can take is paid its part less its advance. Shares may drop out of that
+// division only if an advance is more than its part.
 spec fn are_shared_out(
   lines: [ShareLine],
   amount: Amount,
@@ -135,22 +157,38 @@ spec fn are_shared_out(
   failed_shares: FailedShares,
   law: Law,
 ) -> Bool {
-  all_weights = shares.sum(share => counted_weight(share, failed_shares, law))
+  stakes = shares.map(share => stake_of(share, failed_shares, law))
   lines.size == shares.size
     and every at, line in lines {
       line.share == shares[at] and line.route == law.route(line.share.destination)
     }
     and every line in lines {
       if line.route is none {
-        line.payout.amount == 0
+        line.payout.amount == 0 and line.counted == 0
       } else {
-        money.is_in_proportion(line.payout.amount, amount, line.share.weight, all_weights)
+        line.counted == line.share.advance
       }
     }
+    and (get_their_parts(lines, amount, stakes)
+      or (advances.has_overdrawn(amount, stakes)
+        and get_their_parts(lines, amount, advances.still_sharing(amount, stakes))))
 }
 
-spec fn counted_weight(share: Share, failed_shares: FailedShares, law: Law) -> Int {
-  if share.has_taker(law) or failed_shares is :to_heirs_at_law { share.weight } else { 0 }
+spec fn get_their_parts(lines: [ShareLine], amount: Amount, stakes: [Stake]) -> Bool {
+  lines.size == stakes.size and every at, line in lines {
+    if line.route is not none { stakes[at].gets_its_part(line.payout.amount, amount, stakes) }
+  }
+}
+
+spec fn stake_of(share: Share, failed_shares: FailedShares, law: Law) -> Stake {
+  Stake {
+    weight: if share.has_taker(law) or failed_shares is :to_heirs_at_law {
+      share.weight
+    } else {
+      0
+    },
+    advance: if share.has_taker(law) { share.advance } else { 0 },
+  }
 }
 
 // Whether `shares` leave nothing over, whatever the amount.
@@ -161,24 +199,26 @@ pub spec fn dispose_of_all(shares: [Share], failed_shares: FailedShares, law: La
 
 pub spec fn Share.has_taker(self, law: Law) -> Bool { law.route(@destination) is not none }
 
-// Whether it gets its weight's fraction of `amount`, to within a cent, or more.
+// Whether it gets its weight's fraction of `amount`, to within a cent, or more. That counts its own
+// advance, and no other.
 pub spec fn ShareLine.is_paid_at_least(self, amount: Amount, shares: [Share]) -> Bool {
-  (@payout.amount.units + 1) * shares.sum(share => share.weight) > amount.units * @share.weight
+  (@cents_in_all() + 1) * shares.sum(share => share.weight) > amount.units * @share.weight
 }
 
-// The failure of one share costs another at most an odd cent.
-proof fn no_share_shrinks(
-  lines: [ShareLine],
-  amount: Amount,
-  shares: [Share],
-  failed_shares: FailedShares,
-  law: Law,
-) {
-  require are_shared_out(lines, amount, shares, failed_shares, law)
-  claim every line in lines {
-    if line.route is not none { line.is_paid_at_least(amount, shares) }
+// Whether no share is paid anything that leaves it ahead of another that has a taker, weight for
+// weight, once a cent of rounding is allowed on each.
+pub spec fn favor_nobody(lines: [ShareLine]) -> Bool {
+  every line in lines {
+    every other in lines {
+      if line.payout.amount > 0 and other.route is not none {
+        (line.cents_in_all() - 1) * other.share.weight
+          <= (other.cents_in_all() + 1) * line.share.weight
+      }
+    }
   }
 }
+
+spec fn ShareLine.cents_in_all(self) -> Int { (@payout.amount + @share.advance).units }
 
 // Whether `problem` is true of one of the shares.
 pub spec fn have_mistake(shares: [Share], law: Law, problem: Problem) -> Bool {
@@ -209,6 +249,7 @@ fn share_out(
   failed_shares: FailedShares,
   succession: Succession,
 ) -> (List<ShareLine>, Amount) fails Problem {
+  proved require not money.is_too_large(amount + total_advanced(shares))
   claim never panics
   claim if succeeds { total_paid(result.0) + result.1 == amount }
   claim if succeeds {
@@ -221,6 +262,17 @@ fn share_out(
     are_shared_out(result.0, amount, shares, failed_shares, succession.law)
   }
 
+  claim if succeeds {
+    every line in result.0 {
+      if line.route is not none { line.is_paid_at_least(amount, shares) }
+    }
+  }
+
+  claim if succeeds {
+    every line in result.0 { succession.law.is_paid_along(line.route, line.payout) }
+  }
+
+  claim if succeeds { favor_nobody(result.0) }
   claim if succeeds and dispose_of_all(shares, failed_shares, succession.law) { result.1 == 0 }
   claim if succeeds {
     result.1 == amount or any share in shares { share.has_taker(succession.law) }
@@ -238,12 +290,9 @@ fn share_out(
     (none, :to_other_shares) => Stake { weight: 0, advance: 0 }
   })
 
-  prove every at, share in shares {
-    stakes[at].weight == counted_weight(share, failed_shares, succession.law)
-  }
-
-  prove stakes.sum(stake => stake.weight)
-    == shares.sum(share => counted_weight(share, failed_shares, succession.law))
+  prove stakes == shares.map(share => stake_of(share, failed_shares, succession.law))
+  prove advances.total_advanced(stakes) <= total_advanced(shares)
+  prove advances.total_weight(stakes) <= shares.sum(share => share.weight)
   parts: List<Amount> = if stakes.any(stake => stake.weight > 0) {
     advances.split(amount, stakes)
   } else {
