@@ -121,6 +121,14 @@ export fn distribute(estate: Estate, rules: Rules) -> Distribution fails Problem
       )
   }
 
+  // Nor does what's cleared depend on an advance. proved.stet relies on this too.
+  claim if succeeds {
+    loans = gifts.loan_demands(estate.gifts, estate.assets, estate.debts, rules.loans, law)
+    fund = gifts.left_for_clearing(result.estate_value - result.debts_paid, result.gifts)
+    not money.is_too_large(loans.sum(demand => demand.amount))
+      and result.gifts.map(line => line.cleared) == priority.pay(fund, loans)
+  }
+
   // No gift of an item pays more than the item's value, even counting the loans that pass with it.
   claim if succeeds {
     every line in result.gifts {
@@ -269,6 +277,9 @@ export fn distribute(estate: Estate, rules: Rules) -> Distribution fails Problem
   payouts = gift_lines.map(line => line.payout)
     + divided.shares.map(line => line.payout)
     + divided.heirs_at_law.map(line => line.payout)
+
+  // Without this step, accounting for every cent takes a long search.
+  prove payouts.sum(paid => paid.amount) == gifts_paid + left
   beneficiaries = payout.totals(payouts)
   prove every beneficiary in beneficiaries { succession.family.survivors.has(beneficiary.name) }
   prove every line in gift_lines { law.has_no_stranger(line.gift.destination, line.payout) } by {

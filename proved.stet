@@ -3,7 +3,7 @@
 import ./estate { Estate, distribute }
 import ./src/gifts { Gift, demands_of, have_same_outcome }
 import ./src/law { Law }
-import ./src/remainder { ShareLine }
+import ./src/remainder { Share, ShareLine }
 import ./src/rules { Loans, Rules }
 import ./src/succession { AntiLapse }
 
@@ -71,4 +71,49 @@ pub fn clearing_cuts_no_debt_or_gift(
     before.debts == after.debts
       and before.gifts.map(line => line.reduction) == after.gifts.map(line => line.reduction)
   )
+}
+
+// **An advance only moves money between shares.** Change any of the advances, and each creditor and
+// each gift is paid the same, the remainder is the same, and each share has the same taker.
+pub fn advances_change_no_debt_gift_or_taker(
+  estate: Estate,
+  rules: Rules,
+  shares: List<Share>,
+  heirs_at_law: List<Share>,
+) -> ProofOnly<Bool> {
+  proved require differ_only_in_advances(shares, estate.remainder)
+  proved require differ_only_in_advances(heirs_at_law, rules.heirs_at_law)
+  claim if succeeds { result }
+
+  before = distribute(estate, rules)
+  after = distribute(Estate { ..estate, remainder: shares }, Rules { ..rules, heirs_at_law })
+  prove before.debts == after.debts
+  prove before.estate_value == after.estate_value and before.debts_paid == after.debts_paid
+  spec law = Law { people: estate.people, anti_lapse: rules.anti_lapse, branching: rules.branching }
+  prove every at, line in before.gifts { line.outcome == after.gifts[at].outcome } by {
+    have_same_outcome(line, after.gifts[at], estate.assets, rules.gone_items, law)
+  }
+
+  prove every at, line in before.gifts { line.due == after.gifts[at].due }
+  prove every at, line in before.gifts { line.ranked_in == after.gifts[at].ranked_in }
+  prove demands_of(before.gifts, rules.gift_order) == demands_of(after.gifts, rules.gift_order)
+  prove every at, line in before.gifts { line.reduction == after.gifts[at].reduction }
+  prove before.gifts.sum(line => line.due) == after.gifts.sum(line => line.due)
+  prove before.gifts.map(line => line.cleared) == after.gifts.map(line => line.cleared)
+  prove every at, line in before.gifts { line.cleared == after.gifts[at].cleared }
+  prove every at, line in before.gifts { line.payout.amount == after.gifts[at].payout.amount }
+  prove before.gifts_paid == after.gifts_paid
+  proof_only(
+    before.debts == after.debts
+      and before.gifts.map(line => line.payout.amount)
+        == after.gifts.map(line => line.payout.amount)
+      and before.remainder.amount == after.remainder.amount
+      and have_same_routes(before.remainder.shares, after.remainder.shares)
+      and have_same_routes(before.remainder.heirs_at_law, after.remainder.heirs_at_law)
+  )
+}
+
+spec fn differ_only_in_advances(shares: [Share], others: [Share]) -> Bool {
+  shares.size == others.size
+    and every at, share in shares { share == Share { ..others[at], advance: share.advance } }
 }

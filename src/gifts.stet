@@ -93,6 +93,12 @@ pub fn pay(
   }
 
   claim if succeeds {
+    loans = loan_demands(gifts, assets, debts, rules.loans, succession.law)
+    not money.is_too_large(loans.sum(demand => demand.amount))
+      and result.map(line => line.cleared) == priority.pay(left_for_clearing(fund, result), loans)
+  }
+
+  claim if succeeds {
     loans = total_to_clear(gifts, assets, debts, rules.loans, succession.law)
     total_paid(result) == min(fund, result.sum(line => line.due) + loans)
   }
@@ -206,6 +212,9 @@ pub fn pay(
   prove total_paid(lines) == payments.sum() + cleared.sum()
   prove lines.sum(line => line.due) == demands.sum(demand => demand.amount)
   prove demands_of(lines, rules.gift_order) == demands
+  prove left_for_clearing(fund, lines) == fund - payments.sum()
+  prove loan_demands(gifts, assets, debts, rules.loans, succession.law) == to_clear
+  prove lines.map(line => line.cleared) == cleared
   lines
 }
 
@@ -267,6 +276,23 @@ pub spec fn demands_of(lines: [GiftLine], order: [Text]) -> [Demand] {
 pub spec fn are_reduced_to(lines: [GiftLine], payments: [Amount]) -> Bool {
   lines.size == payments.size
     and every at, line in lines { line.due - line.reduction == payments[at] }
+}
+
+pub spec fn loan_demands(
+  gifts: [Gift],
+  assets: [Asset],
+  debts: [Debt],
+  rule: Loans,
+  law: Law,
+) -> [Demand] {
+  gifts.map(gift => Demand {
+    rank: 0,
+    amount: Amount.of(to_clear_for(gift, assets, debts, rule, law)) else 0,
+  })
+}
+
+pub spec fn left_for_clearing(fund: Amount, lines: [GiftLine]) -> Amount {
+  max(fund - lines.sum(line => line.due), 0)
 }
 
 spec fn GiftLine.paid_of_due(self) -> Money { @payout.amount - @cleared }
