@@ -60,8 +60,6 @@ proof fn lower_is_no_further(stake: Stake, cents: Int, weight: Int, other: Stake
   require weight > 0, stake.advance.units * weight <= cents * stake.weight
   claim max(0, stake.advance.units * other.weight - other.advance.units * stake.weight) * weight
     <= max(0, cents * other.weight - other.advance.units * weight) * stake.weight
-
-  prove stake.advance.units * weight * other.weight <= cents * stake.weight * other.weight
 }
 
 // The advances can't all be more than their parts, so there's always a stake left to pay.
@@ -86,7 +84,7 @@ proof fn one_is_below_the_mean(cents: Int, weight: Int, stakes: [Stake]) {
   }
 }
 
-// Once a pass changes nothing, its level costs exactly `amount`. Any higher one costs more.
+// Once a pass changes nothing, the right stakes have dropped out.
 proof fn passes_end_level(amount: Amount, stakes: [Stake], sharing: [Stake]) {
   require sharing == after_pass(amount, stakes, sharing), total_weight(sharing) > 0
   claim sharing == still_sharing(amount, stakes)
@@ -94,6 +92,8 @@ proof fn passes_end_level(amount: Amount, stakes: [Stake], sharing: [Stake]) {
   cents = (amount + total_advanced(sharing)).units
   weight = total_weight(sharing)
   cost_is_of_those_below(cents, weight, stakes)
+
+  // This level costs exactly `amount`. A higher one costs more, and a lower one doesn't.
   prove cost_of(cents, weight, stakes) == amount.units * weight
   prove every stake in stakes {
     stake.is_overdrawn(amount, sharing) == (stake.lead_over(stakes) > amount.units * stake.weight)
@@ -117,11 +117,5 @@ proof fn parts_are_fair(payments: [Amount], amount: Amount, stakes: [Stake], sha
   prove cents >= amount.units and weight <= total_weight(stakes)
   prove every at, paid in payments {
     ((paid + stakes[at].advance).units + 1) * weight > cents * stakes[at].weight
-  }
-
-  prove every at, paid in payments {
-    if paid > 0 {
-      ((paid + stakes[at].advance).units - 1) * weight < cents * stakes[at].weight
-    }
   }
 }
