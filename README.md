@@ -18,7 +18,9 @@ You pass in the assets, the debts, a family tree, the will's gifts and the rules
    gift's own `loans` overrides that either way. Whoever gets the item takes on what isn't cleared.
 5. It divides the remainder by the will's shares, and a family's share by branch. What the will
    doesn't dispose of goes to the heirs at law that you name, who have an anti-lapse rule of their
-   own.
+   own. A share's `advance`, which was handed over in life, is added to what's divided and then
+   taken off that share's part. If it's more than the part, the share pays 0.00, nothing is paid
+   back, and the others divide without it.
 
 It returns the working for every line, and each beneficiary's total, or else a `Problem` that says
 what to correct. It knows no jurisdiction's law and writes no documents. [NOTES.md](NOTES.md) has the
@@ -72,6 +74,7 @@ fn main() -> Result<(), Box<dyn std::error::Error>> {
             label: "Clause 2".into(),
             weight: 1,
             destination: Destination::with_defaults(Taker::DescendantsOf("Morgan".into())),
+            advance: "0.00".parse()?,
         }],
     };
     let rules = Rules {
@@ -132,10 +135,21 @@ These hold for every distribution that `distribute` returns:
   has one branch for each head that the branching rule gives, and all that reaches a head who died
   first is divided in turn, in one descent. Only living descendants of that family receive any of
   it.
-- Each share of the remainder that has a taker gets its weight's fraction, to within a cent, with
-  failed shares counted or left out as the rules say. The heirs at law divide what's left in the
-  same way. Nothing is left for them if every share has a taker, or if one has and failed shares go
+- A share's whole advance is counted if it has a taker, and none is if it fails.
+- Each share of the remainder that has a taker gets its weight's part of the remainder and the
+  counted advances, less its own advance, to within a cent. Failed shares keep their weights or are
+  left out, as the rules say. The heirs at law divide what's left in the same way, with their own
+  advances. Nothing is left for them if every share has a taker, or if one has and failed shares go
   to the others.
+- The one exception is that, where an advance is more than its exact part, shares may drop out and
+  pay 0.00. They're then just those that there's too little to bring the others level with, and the
+  rest divide as above.
+- Counting its own advance, a share in the will whose first choice can take gets at least its
+  weight's fraction of the remainder, to within a cent. Counting advances, no share in the will is
+  paid anything that leaves it ahead of another that has a taker, weight for weight, give or take a
+  cent each. The same holds among the heirs at law.
+- Change only the advances, and if the case is still accepted, each creditor is paid the same, each
+  gift pays the same, the remainder is the same, and each share has the same taker.
 
 These hold for every case that's passed in:
 
@@ -161,12 +175,14 @@ call ends, or that it has enough memory.
 - Who gets an odd cent, and the order of the descents, branches and portions. Where a failed share's
   own part goes to the heirs at law, that rounding also settles the last cents of that part, and so
   whether a tiny remainder is refused for having no heir.
+- That no share drops out if odd cents make up every advance that's more than its exact part.
 - The amount that `NoHeir` gives, if some share of the remainder has a taker.
 - That `graph`'s answer about loops passes that check. It's tried on all trees of three people, and
   on generated ones of eight.
 - That the searches of the tree don't panic, and that a call ends. Those are tried on the largest
   amounts, on families 100,000 wide or deep, and on 200,000 gifts, which take about two seconds.
-  100,000 secured debts take about one, on one asset or on an asset each.
+  100,000 secured debts take about one, on one asset or on an asset each. 100,000 advances, nearly
+  all of which drop out, take less.
 - The wording of each refusal, and the Rust caller, including on a closed pipe or a full disk.
 
 Every field of the distribution is also compared with a plain model, on generated estates.
