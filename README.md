@@ -98,73 +98,92 @@ fn main() -> Result<(), Box<dyn std::error::Error>> {
 ```
 
 ## What's proved
-These hold for every distribution that `distribute` returns:
+The rules on money and on who takes hold for every distribution that `distribute` returns.
 
+### Debts
 - Debts paid and the beneficiaries' totals add up to the estate's value, to the cent. Each total is
   the sum of that person's portions.
-- A debt's covered part is its amount, or what the debts listed before it leave of its security's
-  value if that's less. It's always paid. No asset covers more than it's worth, and one that's gone
-  covers nothing.
-- While any debt is unpaid, every beneficiary's total is zero. A class of debt gets only its covered
-  parts while an earlier one is short.
-- Each gift ranks in its own class, unless it became cash for a gone item and the rules name a class
-  for that. Its working keeps the gift as given, and says where it ranked. The next two rules go by
-  that class.
-- A gift is reduced only when the remainder and every class below it get nothing.
-- Debts or gifts of one class are paid in proportion, give or take a cent each, and none is overpaid.
-  That goes by a debt's uncovered part, and by a gift's net value before any clearing.
-- Loans are cleared only where the gift says so, or says nothing and the rules do. None is cleared
-  while any gift is reduced, and the remainder gets nothing until they all are. They're cleared in
-  proportion, give or take a cent each.
-- The takers of an item in kind take on just its uncleared loans, and nobody takes on any other. No
-  gift of an item pays more than the item's value, even counting what's taken on.
-- Change only what the rules and the gifts say of loans, and if the case is still accepted, each
-  creditor is paid the same and each gift is reduced by the same.
-- Where a gift or a share passes to descendants, their portions add up to exactly what it pays. Each
-  step down the tree splits its amount into branches that are equal to within a cent.
-- Only survivors receive anything.
-- Each gift and share has the taker that the will and the rules give it: the first choice, or else
-  the first substitute who can take, or else descendants by anti-lapse. That goes by the heirs' rule
-  for an heir at law, and by the will's rule otherwise. Nobody is paid from a clause unless it names
-  them or an ancestor of theirs, and a gift never lapses while one of its choices can take.
-- Change only the will's anti-lapse rule, and if the case is still accepted, each heir at law's
-  share has the same taker. Change only the heirs' rule, and so does each gift and share in the will.
+- A secured debt is covered as far as its asset's value goes, after the debts listed before it on
+  that asset. No asset covers more than it's worth, and one that's gone covers nothing.
+- A debt's covered part always counts as paid, even where a beneficiary takes the loan on.
+- While one class of debt is short, later classes get only their covered parts. The uncovered parts
+  of one class are paid in proportion, give or take a cent each, and no debt is overpaid.
+- While any debt is unpaid, every beneficiary's total is 0.00. An item whose net value is 0.00, such
+  as a fully mortgaged house, is still handed over.
+
+### Gifts
 - A gift stands, lapses, fails as gone or becomes cash just as the rules say. One that doesn't fail
   is due at its net value. An item is handed over in kind just when it stands and isn't reduced.
-- A family's portions are where its descents end. The first descent divides the whole payout, each
-  has one branch for each head that the branching rule gives, and all that reaches a head who died
-  first is divided in turn, in one descent. Only living descendants of that family receive any of
-  it.
+- Each gift ranks in its own class, unless it became cash for a gone item and the rules name a class
+  for that. Its working keeps the gift as given, and says where it ranked.
+- A gift is reduced only when the remainder and every gift that ranks below it get 0.00.
+- Gifts that rank together are reduced in proportion to their net values, give or take a cent each.
+  None pays more than its net value and its cleared loans.
+
+### Loans on an item
+- Loans are cleared only where the gift says so, or says nothing and the rules do. None is cleared
+  while any gift is reduced.
+- The loans to be cleared are paid off in proportion, give or take a cent for each gift. The
+  remainder gets nothing until they're paid off in full.
+- Whoever gets an item in kind takes on its uncleared loans, and nobody takes on any other loan. No
+  gift of an item pays more than the item's value, even counting what's taken on.
+
+### Who takes
+- Only survivors receive anything, and only from a clause that names them or an ancestor of theirs.
+- Each gift and share goes to its first choice, or else to the first substitute who can take, or else
+  to descendants if anti-lapse applies. A gift never lapses while one of its choices can take.
+- Anti-lapse goes by the heirs' rule for an heir at law, and by the will's rule otherwise.
+- Where a gift or a share passes to someone's descendants, only their living descendants get any of
+  it, and their portions add up to exactly what it pays.
+- Each step down the family tree has the branches that the branching rule gives, and they're equal to
+  within a cent. All that reaches someone who died first is added up, and divided in one more step.
+  A survivor's portion is all that reaches them.
+
+### The remainder
 - A share's whole advance is counted if it has a taker, and none is if it fails.
-- Each share of the remainder that has a taker gets its weight's part of the remainder and the
-  counted advances, less its own advance, to within a cent. Failed shares keep their weights or are
-  left out, as the rules say. The heirs at law divide what's left in the same way, with their own
-  advances. Nothing is left for them if every share has a taker, or if one has and failed shares go
-  to the others.
-- The one exception is that, where an advance is more than its exact part, shares may drop out and
-  pay 0.00. They're then just those that there's too little to bring the others level with, and the
-  rest divide as above.
-- Counting its own advance, a share in the will whose first choice can take gets at least its
-  weight's fraction of the remainder, to within a cent. Counting advances, no share in the will is
-  paid anything that leaves it ahead of another that has a taker, weight for weight, give or take a
-  cent each. The same holds among the heirs at law.
-- Change only the advances, and if the case is still accepted, each creditor is paid the same, each
-  gift pays the same, the remainder is the same, and each share has the same taker.
+- The remainder and the counted advances are added up, and divided by weight. Each share that has a
+  taker gets its part less its own advance, to within a cent, unless shares drop out.
+- Shares drop out only if some advance is more than its part, before rounding. Those that do are the
+  ones so far ahead that the whole remainder couldn't bring the others level with them, for their
+  weights. They pay 0.00, and the rest divide without them.
+- A failed share goes to the other shares or to the heirs at law, as the rules say. If no share has a
+  taker, the heirs at law get the whole remainder. Otherwise they get only what failed shares pass
+  to them.
+- The heirs at law divide what reaches them in the same way, with their own advances. An heir's share
+  that fails always goes to the other heirs.
+- A share in the will whose first choice can take gets at least its weight's fraction of the
+  remainder, to within a cent, counting its own advance.
+- No share is paid anything that leaves it ahead of another that has a taker, counting their advances
+  and allowing for their weights, give or take a cent each. That compares the will's shares with each
+  other, and the heirs' with each other. It doesn't compare people, who may hold several shares.
 
-These hold for every case that's passed in:
+### What a change leaves alone
+These hold if the case is accepted both before and after the change.
 
-- A case that has no mistake is accepted, if nothing is left after the debts, gifts and clearing, or
-  the will disposes of the whole remainder, or an heir at law can take. The mistakes are every
-  `Problem` but `NoHeir`.
-- A refusal for a mistake names one that the case really has, and a case that has one is never
-  accepted.
-- `NoHeir` is given only if money is left after the debts, gifts and clearing, the will has no share
-  or one that fails, and no heir at law can take.
-- Nothing panics, outside the `graph` package's searches of the family tree and the checks of what
-  they find.
+- Changing which loans are to be cleared changes no creditor's payment and no gift's reduction.
+- Changing the will's anti-lapse rule changes the taker of no heir's share. Changing the heirs' rule
+  changes the taker of no gift or share in the will.
+- Changing the advances changes no creditor's payment, no gift's amount and no share's taker, and
+  leaves the remainder's amount the same.
 
-The proofs take the standard library's and `graph`'s own claims as given. They don't show that a
-call ends, or that it has enough memory.
+### Refusals
+A *mistake* is any `Problem` but `NoHeir`.
+
+- A case that has a mistake is never accepted, and a refusal for one names a mistake that the case
+  really has.
+- A case that has none is accepted if nothing is left after the debts, gifts and clearing, or the
+  will disposes of the whole remainder, or an heir at law can take.
+- `NoHeir` is given only if money is left, the will has no share or has one that fails, and no heir
+  at law can take.
+
+### Where the proofs stop
+- The library is proved not to panic, apart from the code that searches the family tree, numbers its
+  generations and checks it for loops. For that code, it's only tested.
+- The proofs don't show that a call ends, or that it has enough memory. So "is accepted" is proved
+  only of a call that passes the checks below, and ends without a panic.
+- They take the claims of Stet's standard library and its `graph` package as given.
+- They cover no Rust code, such as reading an amount from text, passing a case in and its answer out,
+  or printing the worksheet.
 
 ## What's checked on every call
 - Negative amounts and weights below 1 are rejected before anything runs.
@@ -175,7 +194,7 @@ call ends, or that it has enough memory.
 - Who gets an odd cent, and the order of the descents, branches and portions. Where a failed share's
   own part goes to the heirs at law, that rounding also settles the last cents of that part, and so
   whether a tiny remainder is refused for having no heir.
-- That no share drops out if odd cents make up every advance that's more than its exact part.
+- That no share drops out if each part, once it has its odd cent, is enough for its advance.
 - The amount that `NoHeir` gives, if some share of the remainder has a taker.
 - That `graph`'s answer about loops passes that check. It's tried on all trees of three people, and
   on generated ones of eight.
