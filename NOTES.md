@@ -69,7 +69,9 @@
 - Names match exactly, including case and spaces. Every name and class is checked, even one in a
   gift that fails, or in a substitute or a rule that isn't needed.
 - A case that has several mistakes is refused for one of them.
-- An item can be given only once. To leave one to two friends, list each half as an asset.
+- An item can be given only once. To leave one to two friends, list each half as an asset. Split
+  every loan that's secured on the item in the same proportions, with a debt on each part, and list
+  the loans in the same order for each part.
 - Unless the rules give cash for it, an item that's gone fails as gone, even if its beneficiary also
   died.
 - Cash that replaces a gone item ranks in the gift's own class, or in one class that the adviser

@@ -1,4 +1,4 @@
-// Whole cases with secured loans. The owner worked out all but the last by hand.
+// Whole cases with secured loans. The owner worked out all but the last two by hand.
 
 import /estate { Distribution, Estate, distribute }
 import /src/assets { Asset }
@@ -176,6 +176,55 @@ test "money has no heir only if it's left after clearing" {
 
   case.debts[0].security = "flta"
   expect distribute(case, clearing()) fails :unknown_asset("flta")
+}
+
+fn house_in_halves(debts: List<Debt>) -> Estate {
+  halves: List<Asset> = [
+    Asset { name: "Sam's half", value: 150_000 },
+    Asset { name: "Tom's half", value: 150_000 },
+  ]
+
+  estate_of(100_000, halves, debts, [item("Sam's half", "Sam"), item("Tom's half", "Tom")])
+}
+
+test "two friends share a mortgaged house equally only if the mortgage is halved too" {
+  halved = house_in_halves([loan(100_000, "Sam's half"), loan(100_000, "Tom's half")])
+  result = distribute(halved, passing())
+  expect result.gifts.all(line => line.is_in_kind and line.taken_on == 100_000)
+  expect receipts(result.beneficiaries) == "Sam 50000.00, Tom 50000.00, Ann 100000.00"
+
+  whole = distribute(house_in_halves([loan(200_000, "Sam's half")]), passing())
+  expect receipts(whole.beneficiaries) == "Sam 0.00, Tom 150000.00, Ann 50000.00"
+}
+
+// Enters a house as NOTES.md advises, with a part for each friend and each loan split likewise. The
+// house's value and its loans are given for a part of size 1.
+fn house_in_parts(sizes: [(Text, Int)], value: u8, loans: [u8], savings: u8) -> Estate {
+  var case = estate_of(Money.units(savings), [], [], [])
+  for (friend, size) in sizes {
+    case.assets.push(Asset { name: friend, value: Money.units(size * value) })
+    case.gifts.push(item(friend, friend))
+    for owed in loans { case.debts.push(loan(Money.units(size * owed), friend)) }
+  }
+
+  case
+}
+
+test "an item that's listed in parts gives each friend their fraction, to within a cent" (
+  value: u8,
+  loans: List<u8>,
+  savings: u8,
+) {
+  (sams, toms) = each((1, 1), (1, 2), (5, 3))
+  rules = each(passing(), clearing())
+  whole = distribute(house_in_parts([("Sam", sams + toms)], value, loans, savings), rules).gifts[0]
+  parts = distribute(house_in_parts([("Sam", sams), ("Tom", toms)], value, loans, savings), rules)
+  for at, size in [sams, toms] {
+    part = parts.gifts[at]
+    expect (part.payout.amount.units * (sams + toms) - whole.payout.amount.units * size).abs()
+      < sams + toms
+    expect (part.taken_on.units * (sams + toms) - whole.taken_on.units * size).abs() < sams + toms
+  }
 }
 
 test "the largest loans don't overflow" {
