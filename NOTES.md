@@ -32,6 +32,8 @@
 12. **An advance only moves money between shares.** It never changes what a creditor is paid, what a
     gift pays, or who takes a share. It's no part of the estate's value, the remainder's amount or
     anyone's total.
+13. **The printed branches add up.** Under a gift or a share, the branches in the column of amounts
+    are all survivors, and add up to exactly what it pays.
 
 ## Other rules
 - The adviser chooses the order of debts, the order of gifts, an anti-lapse rule for the will and
@@ -105,5 +107,7 @@
   what a gift has cleared, and what its takers take on, only where the amount isn't 0.00.
 - It shows what was counted against a share, unless that's 0.00. It lists the heirs at law, and so
   their advances, only if something reaches them.
+- The row of a branch whose head died first keeps its place and indent, but has nothing in the column
+  of amounts. Even for 0.00, it reads like "Bob, through Morgan, died first, so 45000.00 passes on".
 - If writing the worksheet fails, as on a full disk or a closed pipe, the caller gives the reason in
   one line on standard error, and exits with 1. It exits with 1 even if it can't write that line.

@@ -202,6 +202,8 @@ A *mistake* is any `Problem` but `NoHeir`.
   amounts, on families 100,000 wide or deep, and on 200,000 gifts, which take about two seconds.
   100,000 secured debts take about one, on one asset or on an asset each. 100,000 advances, nearly
   all of which drop out, take less.
+- That the printed branches in the column of amounts are all survivors, and add up to what their gift
+  or share pays. That's read back for every family of an ancestor and four descendants.
 - The wording of each refusal, and the Rust caller, including on a closed pipe or a full disk.
 
 Every field of the distribution is also compared with a plain model, on generated estates.

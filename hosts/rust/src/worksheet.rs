@@ -1,5 +1,6 @@
 //! Lays a distribution out as text. The library only returns data, so the wording is the caller's.
 
+use std::collections::HashSet;
 use std::fmt::{self, Display, Formatter};
 use stet_estate::{
     Basis, Distribution, GiftLine, Money, Outcome, Payout, Route, ShareLine, Subject, Taker,
@@ -86,9 +87,16 @@ fn shares(out: &mut Formatter, lines: &[ShareLine]) -> fmt::Result {
 }
 
 fn descents(out: &mut Formatter, payout: &Payout) -> fmt::Result {
+    // The head of a branch has a portion, if only of 0.00, just when they survived.
+    let survivors: HashSet<_> = payout.portions.iter().map(|portion| &portion.name).collect();
     for descent in &payout.descents {
         for branch in &descent.branches {
-            row(out, 2, &format!("{}, through {}", branch.name, descent.ancestor), branch.amount)?;
+            let head = format!("{}, through {}", branch.name, descent.ancestor);
+            if survivors.contains(&branch.name) {
+                row(out, 2, &head, branch.amount)?;
+            } else {
+                writeln!(out, "    {head}, died first, so {} passes on", branch.amount)?;
+            }
         }
     }
     Ok(())
