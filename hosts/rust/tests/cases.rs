@@ -1,8 +1,8 @@
 //! Worksheets that the owner worked out by hand.
 
-use adviser::sample::{self, alive, asset, cash, dead, share};
+use adviser::sample::{self, alive, asset, cash, dead, money, share, to};
 use adviser::worksheet::Worksheet;
-use stet_estate::{distribute, AntiLapse, Destination, Estate, Rules, Share, Taker};
+use stet_estate::{distribute, AntiLapse, Destination, Estate, FailedShares, Rules, Share, Taker};
 
 fn estate_of(savings: &str, remainder: Vec<Share>) -> Estate {
     Estate {
@@ -73,6 +73,84 @@ fn a_head_who_died_first_is_marked_under_a_gift_and_even_for_nothing() {
             "    Bob, through Morgan, died first, so 0.00 passes on",
             "    Dee, through Bob                                       0.00",
             "    Eli, through Bob                                       0.00",
+        ]
+    );
+}
+
+fn advanced(label: &str, name: &str, advance: &str) -> Share {
+    Share { advance: money(advance), ..share(label, 1, to(name)) }
+}
+
+#[test]
+fn each_share_that_dropped_out_says_so_with_its_own_advance() {
+    let shares = vec![
+        advanced("1", "Ann", "90000.00"),
+        advanced("2", "Sam", "40000.00"),
+        share("3", 1, to("Tom")),
+    ];
+    assert_eq!(
+        section("Remainder", &estate_of("30000.00", shares), &rules()),
+        [
+            "  1: to Ann                                                0.00",
+            "    dropped out, as its advance of 90000.00 is more than its part",
+            "  2: to Sam                                                0.00",
+            "    dropped out, as its advance of 40000.00 is more than its part",
+            "  3: to Tom                                            30000.00",
+        ]
+    );
+}
+
+#[test]
+fn a_share_that_pays_nothing_has_not_always_dropped_out() {
+    for (advance, line) in [
+        ("15000.00", "    15000.00 counted as an advance"),
+        ("15000.01", "    15000.01 counted as an advance"),
+        ("15000.02", "    dropped out, as its advance of 15000.02 is more than its part"),
+    ] {
+        let shares =
+            vec![advanced("1", "Ann", advance), share("2", 1, to("Sam")), share("3", 1, to("Tom"))];
+        assert_eq!(
+            section("Remainder", &estate_of("30000.00", shares), &rules()),
+            [
+                "  1: to Ann                                                0.00",
+                line,
+                "  2: to Sam                                            15000.00",
+                "  3: to Tom                                            15000.00",
+            ]
+        );
+    }
+}
+
+#[test]
+fn an_heir_at_law_can_drop_out_but_a_share_that_fails_cannot() {
+    let shares = vec![
+        advanced("1", "Ann", "60000.00"),
+        share("2", 1, to("Sam")),
+        advanced("3", "Pat", "90000.00"),
+    ];
+    let estate = estate_of("30000.00", shares);
+    let rules = Rules {
+        failed_shares: FailedShares::ToHeirsAtLaw,
+        heirs_at_law: vec![advanced("A", "Tom", "20000.00"), share("B", 1, to("Bob"))],
+        ..rules()
+    };
+    assert_eq!(
+        section("Remainder", &estate, &rules),
+        [
+            "  1: to Ann                                                0.00",
+            "    dropped out, as its advance of 60000.00 is more than its part",
+            "  2: to Sam                                            15000.00",
+            "  3: fails                                                 0.00",
+        ]
+    );
+    assert_eq!(
+        section("Of which to the heirs at law", &estate, &rules),
+        [
+            "  A: to Tom                                                0.00",
+            "    dropped out, as its advance of 20000.00 is more than its part",
+            "  B: to Bob's descendants (anti-lapse)                 15000.00",
+            "    Dee, through Bob                                    7500.00",
+            "    Eli, through Bob                                    7500.00",
         ]
     );
 }
