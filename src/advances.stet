@@ -9,25 +9,30 @@ pub data Stake { weight: Int, advance: Amount } where weight >= 0
 
 const dropped_out = Stake { weight: 0, advance: 0 }
 
-// Returns what each stake is paid, which is its part of `amount` and all the advances, less its own
-// advance. Nobody pays anything back, so a stake whose part is too small for that drops out.
-pub fn split(amount: Amount, stakes: [Stake]) -> List<Amount> {
+// What each stake is paid, and the stakes that this was worked out from. One that dropped out has
+// no weight or advance among those.
+pub data Division { payments: List<Amount>, sharing: List<Stake> }
+
+// Pays each stake its part of `amount` and all the advances, less its own advance. Nobody pays
+// anything back, so a stake whose part is too small for that drops out.
+pub fn split(amount: Amount, stakes: [Stake]) -> Division {
   proved require can_split(amount, stakes)
   claim never panics
-  claim result.size == stakes.size and result.sum() == amount
-  claim are_parts(result, amount, stakes)
-    or (has_overdrawn(amount, stakes) and are_parts(result, amount, still_sharing(amount, stakes)))
-  claim are_fair(result, amount, stakes)
+  claim result.payments.size == stakes.size and result.payments.sum() == amount
+  claim are_parts(result.payments, amount, result.sharing)
+  claim result.sharing == stakes
+    or (has_overdrawn(amount, stakes) and result.sharing == still_sharing(amount, stakes))
+  claim are_fair(result.payments, amount, stakes)
 
   if split_among_all(amount, stakes) is some(payments) {
     proof parts_are_fair(payments, amount, stakes, stakes)
-    return payments
+    return Division { payments, sharing: stakes }
   }
 
   sharing = drop_overdrawn(amount, stakes)
   payments = split_among_all(amount, sharing) else panic("the overdrawn stakes have dropped out")
   proof parts_are_fair(payments, amount, stakes, sharing)
-  payments
+  Division { payments, sharing }
 }
 
 pub spec fn total_weight(stakes: [Stake]) -> Int { stakes.sum(stake => stake.weight) }

@@ -1,6 +1,6 @@
 // Divides what's left after the debts and the gifts.
 
-import ./advances { Stake }
+import ./advances { Division, Stake }
 import ./law { Law }
 import ./money { Amount, Money }
 import ./payout { Payout }
@@ -28,9 +28,11 @@ pub type FailedShares =
 pub data ShareLine {
   share: Share,
   route: Route?,
-  // The whole of its advance, or 0 if it failed. An advance that's more than the share's part isn't
-  // paid back.
+  // The whole of its advance, even if it dropped out, or 0 if it failed.
   counted: Amount,
+  // Its advance is more than its part, so it pays 0 and nothing is paid back. The others divide
+  // without its weight or its advance. A share that fails never drops out.
+  dropped_out: Bool,
   payout: Payout,
 }
 
@@ -148,8 +150,9 @@ pub spec fn Remainder.is_divided_by(
 }
 
 // Whether there's a line for each share, with the route that the will and the rules give it, and
-// each one that somebody can take is paid its part less its advance. Shares may drop out of that
-// division only if an advance is more than its part.
+// each one that somebody can take is paid its part less its advance. That division leaves out just
+// the shares that are said to have dropped out, which they may only if an advance is more than its
+// part.
 spec fn are_shared_out(
   lines: [ShareLine],
   amount: Amount,
@@ -158,26 +161,37 @@ spec fn are_shared_out(
   law: Law,
 ) -> Bool {
   stakes = shares.map(share => stake_of(share, failed_shares, law))
+  sharing = stakes_left(lines, failed_shares, law)
   lines.size == shares.size
     and every at, line in lines {
       line.share == shares[at] and line.route == law.route(line.share.destination)
     }
     and every line in lines {
       if line.route is none {
-        line.payout.amount == 0 and line.counted == 0
+        line.payout.amount == 0 and line.counted == 0 and not line.dropped_out
       } else {
-        line.counted == line.share.advance
+        line.counted == line.share.advance and (line.payout.amount == 0 or not line.dropped_out)
       }
     }
-    and (get_their_parts(lines, amount, stakes)
+    and get_their_parts(lines, amount, sharing)
+    and (every line in lines { not line.dropped_out }
       or (advances.has_overdrawn(amount, stakes)
-        and get_their_parts(lines, amount, advances.still_sharing(amount, stakes))))
+        and sharing == advances.still_sharing(amount, stakes)))
 }
 
 spec fn get_their_parts(lines: [ShareLine], amount: Amount, stakes: [Stake]) -> Bool {
   lines.size == stakes.size and every at, line in lines {
     if line.route is not none { stakes[at].gets_its_part(line.payout.amount, amount, stakes) }
   }
+}
+
+// The stake of each line, or an empty one if it's said to have dropped out.
+spec fn stakes_left(lines: [ShareLine], failed_shares: FailedShares, law: Law) -> [Stake] {
+  lines.map(line => if line.dropped_out {
+    Stake { weight: 0, advance: 0 }
+  } else {
+    stake_of(line.share, failed_shares, law)
+  })
 }
 
 spec fn stake_of(share: Share, failed_shares: FailedShares, law: Law) -> Stake {
@@ -293,13 +307,30 @@ fn share_out(
   prove stakes == shares.map(share => stake_of(share, failed_shares, succession.law))
   prove advances.total_advanced(stakes) <= total_advanced(shares)
   prove advances.total_weight(stakes) <= shares.sum(share => share.weight)
-  parts: List<Amount> = if stakes.any(stake => stake.weight > 0) {
+  Division { payments: parts, sharing } = if stakes.any(stake => stake.weight > 0) {
     advances.split(amount, stakes)
   } else {
-    List.filled(shares.size, Amount(0))
+    Division { payments: List.filled(shares.size, Amount(0)), sharing: stakes }
   }
 
-  lines = List.filled_by(shares.size, at => line_for(shares[at], routes[at], parts[at], succession))
+  prove every at, stake in sharing {
+    stake == stakes[at] or (stake == Stake { weight: 0, advance: 0 } and stakes[at].advance > 0)
+  }
+
+  lines = List.filled_by(shares.size, at => {
+    dropped_out = sharing[at] != stakes[at]
+    line_for(shares[at], routes[at], parts[at], dropped_out, succession)
+  })
+
+  prove every at, line in lines {
+    line.share == shares[at]
+      and line.route == routes[at]
+      and line.dropped_out == (sharing[at] != stakes[at])
+      and line.payout.amount == if line.route is none { 0 } else { parts[at] }
+  }
+
+  prove stakes_left(lines, failed_shares, succession.law) == sharing
+  prove get_their_parts(lines, amount, sharing)
   prove if dispose_of_all(shares, failed_shares, succession.law) {
     every at, line in lines { line.payout.amount == parts[at] }
   }
@@ -313,11 +344,23 @@ fn share_out(
   (lines, amount - lines.sum(line => line.payout.amount))
 }
 
-fn line_for(share: Share, route: Route?, part: Amount, succession: Succession) -> ShareLine {
+fn line_for(
+  share: Share,
+  route: Route?,
+  part: Amount,
+  dropped_out: Bool,
+  succession: Succession,
+) -> ShareLine {
   proved require if route is some(found) { succession.can_hand_to(found.taker) }
   claim never panics
 
   Route { taker, .. } = route
-    else return ShareLine { share, route, counted: 0, payout: payout.nothing() }
-  ShareLine { share, route, counted: share.advance, payout: succession.hand_over(part, taker) }
+    else return ShareLine { share, route, counted: 0, dropped_out: false, payout: payout.nothing() }
+  ShareLine {
+    share,
+    route,
+    counted: share.advance,
+    dropped_out,
+    payout: succession.hand_over(part, taker),
+  }
 }

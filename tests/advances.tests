@@ -47,6 +47,8 @@ fn paid(lines: [ShareLine]) -> Text { receipts(lines.flat_map(line => line.payou
 
 fn counted(lines: [ShareLine]) -> List<Amount> { lines.map(line => line.counted) }
 
+fn dropped_out(lines: [ShareLine]) -> List<Bool> { lines.map(line => line.dropped_out) }
+
 test "an advance counts against its share, and is no part of the estate" {
   case = estate_of(90_000, [share("Ann", 30_000), share("Sam"), share("Tom")])
   result = distribute(case, to_others())
@@ -134,4 +136,28 @@ test "a failed share's part shrinks with the others when a share drops out" {
 test "an empty remainder needs no heir, whatever was advanced" {
   case = estate_of(0, [share("Ann", 30_000), share("Sam"), share("Pat")])
   expect received(case, to_heirs([])) == "Ann 0.00, Sam 0.00"
+}
+
+test "each share says whether it dropped out, and still gives its whole advance as counted" {
+  case = estate_of(30_000, [share("Ann", 90_000), share("Sam", 40_000), share("Tom")])
+  lines = distribute(case, to_others()).remainder.shares
+  expect paid(lines) == "Ann 0.00, Sam 0.00, Tom 30000.00"
+  expect dropped_out(lines) == [true, true, false] and counted(lines) == [90_000, 40_000, 0]
+}
+
+test "a share drops out only once its advance is more than its part with its odd cent" {
+  advance: Amount = each(15_000, 15_000.01, 15_000.02)
+  case = estate_of(30_000, [share("Ann", advance), share("Sam"), share("Tom")])
+  lines = distribute(case, to_others()).remainder.shares
+  expect paid(lines) == "Ann 0.00, Sam 15000.00, Tom 15000.00"
+  expect dropped_out(lines) == [advance == 15_000.02, false, false]
+}
+
+test "an heir at law can drop out, but a share that fails can't" {
+  case = estate_of(30_000, [share("Ann", 60_000), share("Sam"), share("Pat", 90_000)])
+  result = distribute(case, to_heirs([share("Tom", 20_000), share("Bob")]))
+  expect dropped_out(result.remainder.shares) == [true, false, false]
+  expect dropped_out(result.remainder.heirs_at_law) == [true, false]
+  expect receipts(result.beneficiaries)
+    == "Ann 0.00, Sam 15000.00, Tom 0.00, Dee 7500.00, Eli 7500.00"
 }

@@ -10,7 +10,7 @@ import /src/family { Branching, Person }
 import /src/gifts { Gift }
 import /src/money { Amount, Money }
 import /src/payout { Portion }
-import /src/remainder { FailedShares, Share }
+import /src/remainder { FailedShares, Share, ShareLine }
 import /src/rules { Loans, Rules }
 import /src/succession { AntiLapse, Destination, Taker }
 
@@ -57,6 +57,26 @@ test "they agree when shares have advances" (seed: u64) {
     _ = agreed_distribution(Estate { ..case, debts: [], gifts: [] }, rules)
   }
 }
+
+test "leaving out the shares that dropped out changes no other share's line" (seed: u64) {
+  var rng = random.new(seed)
+  for _ in 0..10 {
+    var rules = some_rules(edit rng)
+    var case = Estate { ..some_estate(edit rng, 1), debts: [], gifts: [] }
+    case.remainder = some_advanced_shares(edit rng)
+    rules.heirs_at_law = some_advanced_shares(edit rng)
+    result = agreed_distribution(case, rules) else continue
+
+    shares = still_in(result.remainder.shares)
+    heirs = still_in(result.remainder.heirs_at_law)
+    case.remainder = shares.map(line => line.share)
+    rules.heirs_at_law = heirs.map(line => line.share)
+    again = estate.distribute(case, rules).remainder
+    expect again.shares == shares and again.heirs_at_law == heirs
+  }
+}
+
+fn still_in(lines: [ShareLine]) -> List<ShareLine> { lines.filter(line => not line.dropped_out) }
 
 // Following each line on its own rounds differently where lines meet, so this uses an amount that
 // every generation of eight people divides exactly.

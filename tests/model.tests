@@ -187,6 +187,7 @@ fn pay_shares(
       share,
       route,
       counted: if route is none { 0 } else { share.advance },
+      dropped_out: false,
       payout: nothing(),
     }
   })
@@ -199,7 +200,8 @@ fn pay_shares(
   if sharing.is_empty() { return lines }
   if parts_less_advances(left, sharing.map(at => lines[at])).any(part => part < 0) {
     while first_overdrawn(left, sharing.map(at => lines[at])) is some(nth) {
-      _ = sharing.remove(nth)
+      at = sharing.remove(nth)
+      lines[at].dropped_out = true
     }
   }
 
