@@ -34,6 +34,8 @@
     anyone's total.
 13. **The printed branches add up.** Under a gift or a share, the branches in the column of amounts
     are all survivors, and add up to exactly what it pays.
+14. **The shares can be reworked.** Dividing without the shares that are said to have dropped out,
+    their weights or their advances, gives exactly what each other share is paid.
 
 ## Other rules
 - The adviser chooses the order of debts, the order of gifts, an anti-lapse rule for the will and
@@ -68,6 +70,8 @@
 - If that division, odd cents included, would pay a share less than 0.00, every share whose advance is
   more than its exact part drops out, with its weight and its advance. That shrinks the other parts,
   so more may drop out in turn. Those pay 0.00 and keep their takers, and the rest divide as above.
+- Each share's working, under the will or for an heir at law, says whether it dropped out. Paying
+  0.00 isn't enough, and a share that fails never drops out.
 - Names match exactly, including case and spaces. Every name and class is checked, even one in a
   gift that fails, or in a substitute or a rule that isn't needed.
 - A case that has several mistakes is refused for one of them.
@@ -105,8 +109,9 @@
   estate's value and all the advances, counted or not, may together add up to the same limit.
 - The printed worksheet shows a secured debt's asset and covered part, even if that's 0.00. It shows
   what a gift has cleared, and what its takers take on, only where the amount isn't 0.00.
-- It shows what was counted against a share, unless that's 0.00. It lists the heirs at law, and so
-  their advances, only if something reaches them.
+- It shows what was counted against a share, unless that's 0.00. For a share that dropped out, it
+  prints a line like "dropped out, as its advance of 60000.00 is more than its part" instead. It lists
+  the heirs at law, and so their advances, only if something reaches them.
 - The row of a branch whose head died first keeps its place and indent, but has nothing in the column
   of amounts. Even for 0.00, it reads like "Bob, through Morgan, died first, so 45000.00 passes on".
 - If writing the worksheet fails, as on a full disk or a closed pipe, the caller gives the reason in

@@ -19,8 +19,8 @@ You pass in the assets, the debts, a family tree, the will's gifts and the rules
 5. It divides the remainder by the will's shares, and a family's share by branch. What the will
    doesn't dispose of goes to the heirs at law that you name, who have an anti-lapse rule of their
    own. A share's `advance`, which was handed over in life, is added to what's divided and then
-   taken off that share's part. If it's more than the part, the share pays 0.00, nothing is paid
-   back, and the others divide without it.
+   taken off that share's part. If it's more than the part, the share drops out: it pays 0.00,
+   nothing is paid back, and the others divide without it. Its working's `dropped_out` says so.
 
 It returns the working for every line, and each beneficiary's total, or else a `Problem` that says
 what to correct. It knows no jurisdiction's law and writes no documents. [NOTES.md](NOTES.md) has the
@@ -145,7 +145,9 @@ The rules on money and on who takes hold for every distribution that `distribute
   taker gets its part less its own advance, to within a cent, unless shares drop out.
 - Shares drop out only if some advance is more than its part, before rounding. Those that do are the
   ones so far ahead that the whole remainder couldn't bring the others level with them, for their
-  weights. They pay 0.00, and the rest divide without them.
+  weights. They pay 0.00, and a share that fails is never one of them.
+- Dividing without the shares whose workings say that they dropped out, their weights or their
+  advances, gives what each other share is paid, to within a cent.
 - A failed share goes to the other shares or to the heirs at law, as the rules say. If no share has a
   taker, the heirs at law get the whole remainder. Otherwise they get only what failed shares pass
   to them.
@@ -195,6 +197,8 @@ A *mistake* is any `Problem` but `NoHeir`.
   own part goes to the heirs at law, that rounding also settles the last cents of that part, and so
   whether a tiny remainder is refused for having no heir.
 - That no share drops out if each part, once it has its odd cent, is enough for its advance.
+- That dividing without the shares that dropped out gives the others' amounts exactly, odd cents
+  included. That's tried on generated estates, and by reworking printed worksheets of three shares.
 - The amount that `NoHeir` gives, if some share of the remainder has a taker.
 - That `graph`'s answer about loops passes that check. It's tried on all trees of three people, and
   on generated ones of eight.

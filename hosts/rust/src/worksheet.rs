@@ -78,7 +78,10 @@ fn shares(out: &mut Formatter, lines: &[ShareLine]) -> fmt::Result {
     for line in lines {
         let outcome = line.route.as_ref().map_or("fails".into(), describe);
         row(out, 1, &format!("{}: {outcome}", line.share.label), line.payout.amount)?;
-        if line.counted > ZERO {
+        if line.dropped_out {
+            let advance = line.share.advance;
+            writeln!(out, "    dropped out, as its advance of {advance} is more than its part")?;
+        } else if line.counted > ZERO {
             writeln!(out, "    {} counted as an advance", line.counted)?;
         }
         descents(out, &line.payout)?;
