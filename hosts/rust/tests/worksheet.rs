@@ -127,6 +127,33 @@ fn a_bad_amount_prints_no_worksheet() {
     }
 }
 
+fn assert_refused(amount: &str) {
+    let output = adviser(&[amount]);
+    assert_eq!(output.status.code(), Some(1), "{amount}");
+    assert!(output.stdout.is_empty(), "{amount}");
+    assert_eq!(String::from_utf8(output.stderr).unwrap().lines().count(), 1, "{amount}");
+}
+
+fn late_debt_for(amount: &str) -> String {
+    let text = printed(&[amount]);
+    text.lines().find_map(|line| line.strip_prefix("  Late creditor")).unwrap().trim().into()
+}
+
+#[test]
+fn thousands_written_with_a_point_are_refused() {
+    assert_refused("41.000");
+    assert_refused("41.0000");
+    for amount in ["41", "41.0", "41.00"] {
+        assert_eq!(late_debt_for(amount), "41.00");
+    }
+}
+
+#[test]
+#[should_panic(expected = "at most two places")]
+fn thousands_written_with_a_point_are_refused_in_the_sample_estate_too() {
+    asset("savings", "61.000");
+}
+
 #[test]
 fn an_amount_typed_with_a_space_prints_no_worksheet() {
     let output = adviser(&["41", "000"]);
