@@ -4,7 +4,7 @@ use std::ffi::OsStr;
 use std::io::{self, Write};
 use std::os::unix::ffi::OsStrExt;
 use std::process::{Command, Output, Stdio};
-use stet_estate::{distribute, CashRank, Debt, Estate, GoneItems, Loans, Rules, Share};
+use stet_estate::{distribute, CashRank, Debt, Estate, GoneItems, Loans, Money, Rules, Share};
 
 fn adviser(arguments: &[impl AsRef<OsStr>]) -> Output {
     Command::new(env!("CARGO_BIN_EXE_adviser")).args(arguments).output().unwrap()
@@ -152,6 +152,26 @@ fn thousands_written_with_a_point_are_refused() {
 #[should_panic(expected = "at most two places")]
 fn thousands_written_with_a_point_are_refused_in_the_sample_estate_too() {
     asset("savings", "61.000");
+}
+
+#[test]
+fn an_amount_is_read_at_its_value_just_when_it_has_two_places_at_most() {
+    for (whole, units) in [("0", 0), ("41", 41), ("+041", 41)] {
+        for (exponent, scale) in [("", 1), ("e0", 1), ("E3", 1000)] {
+            for places in 1..=6 {
+                for digits in [0, 5, 5 * 10_i64.pow(places - 1)] {
+                    let amount =
+                        format!("{whole}.{digits:0width$}{exponent}", width = places as usize);
+                    if places > 2 {
+                        assert_refused(&amount);
+                    } else {
+                        let cents = (units * 100 + digits * 10_i64.pow(2 - places)) * scale;
+                        assert_eq!(late_debt_for(&amount), Money::from_units(cents).to_string());
+                    }
+                }
+            }
+        }
+    }
 }
 
 #[test]
