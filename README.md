@@ -97,6 +97,11 @@ fn main() -> Result<(), Box<dyn std::error::Error>> {
 }
 ```
 
+**`Money`'s `parse` reads "41.000" as 41.00.** It allows extra zeros after the point, so someone who
+writes thousands with a point gets a thousandth of the amount. If your program reads amounts that
+people type, refuse more than two digits after the point, as the caller's
+[`amount::parse`](hosts/rust/src/amount.rs) does.
+
 ## What's proved
 The rules on money and on who takes hold for every distribution that `distribute` returns.
 

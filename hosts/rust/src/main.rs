@@ -1,6 +1,6 @@
 //! Prints the worksheet for the sample estate. An argument adds a late debt of that amount.
 
-use adviser::{sample, worksheet::Worksheet};
+use adviser::{amount, sample, worksheet::Worksheet};
 use std::io::{self, Write};
 use std::{env, error::Error, process::ExitCode};
 use stet_estate::{distribute, Debt};
@@ -21,10 +21,10 @@ fn run() -> Result<(), Box<dyn Error>> {
     let arguments: Vec<_> = env::args_os().skip(1).collect();
     match arguments.as_slice() {
         [] => {}
-        [amount] => estate.debts.push(Debt {
+        [text] => estate.debts.push(Debt {
             creditor: "Late creditor".into(),
             class: "ordinary".into(),
-            amount: amount.to_string_lossy().parse()?,
+            amount: amount::parse(&text.to_string_lossy())?,
             security: None,
         }),
         _ => return Err("give one amount with no spaces, such as 41000.00".into()),

@@ -1,5 +1,6 @@
 //! The estate of Morgan, a software maintainer.
 
+use crate::amount;
 use stet_estate::{
     AntiLapse, Asset, Branching, Debt, Destination, Estate, FailedShares, Gift, GoneItems, Loans,
     Money, Person, Rules, Share, Subject, Taker,
@@ -7,7 +8,7 @@ use stet_estate::{
 
 /// Reads an amount that's written in this program, such as "19.90".
 pub fn money(text: &str) -> Money {
-    text.parse().expect("an amount with at most two places")
+    amount::parse(text).expect("an amount with at most two places")
 }
 
 pub fn estate() -> Estate {
