@@ -1,6 +1,7 @@
 use adviser::sample::{self, asset, cash, debt, item, money, share, to};
 use adviser::worksheet::Worksheet;
 use std::ffi::OsStr;
+use std::fs::File;
 use std::io::{self, Write};
 use std::os::unix::ffi::OsStrExt;
 use std::process::{Command, Output, Stdio};
@@ -221,13 +222,27 @@ fn a_closed_pipe_is_reported_in_one_line() {
     );
 }
 
+fn read_only_file() -> Stdio {
+    File::open(concat!(env!("CARGO_MANIFEST_DIR"), "/tests/sample.txt")).unwrap().into()
+}
+
+#[test]
+fn an_output_that_is_open_only_for_reading_is_reported_in_one_line() {
+    let output = adviser_writing_to(read_only_file(), Stdio::piped(), &[]);
+    assert_eq!(output.status.code(), Some(1));
+    assert_eq!(
+        String::from_utf8(output.stderr).unwrap(),
+        "adviser: can't write the worksheet: Bad file descriptor (os error 9)\n"
+    );
+}
+
 #[test]
 fn the_caller_never_panics_whichever_of_its_outputs_is_broken() {
     let outputs: &[(&str, fn() -> Stdio)] = &[
         ("works", Stdio::piped),
         ("closed pipe", closed_pipe),
         #[cfg(target_os = "linux")]
-        ("full disk", || std::fs::File::options().write(true).open("/dev/full").unwrap().into()),
+        ("full disk", || File::options().write(true).open("/dev/full").unwrap().into()),
     ];
 
     for &(out_name, out) in outputs {
