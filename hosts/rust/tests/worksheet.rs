@@ -3,7 +3,9 @@ use adviser::worksheet::Worksheet;
 use std::ffi::OsStr;
 use std::fs::File;
 use std::io::{self, Write};
+use std::os::fd::OwnedFd;
 use std::os::unix::ffi::OsStrExt;
+use std::os::unix::net::UnixDatagram;
 use std::process::{Command, Output, Stdio};
 use stet_estate::{distribute, CashRank, Debt, Estate, GoneItems, Loans, Money, Rules, Share};
 
@@ -237,10 +239,16 @@ fn an_output_that_is_open_only_for_reading_is_reported_in_one_line() {
 }
 
 #[test]
-fn the_caller_never_panics_whichever_of_its_outputs_is_broken() {
+fn the_caller_succeeds_just_when_its_output_takes_the_worksheet() {
     let outputs: &[(&str, fn() -> Stdio)] = &[
         ("works", Stdio::piped),
+        ("discarded", Stdio::null),
         ("closed pipe", closed_pipe),
+        ("read-only file", read_only_file),
+        ("read-only device", || File::open("/dev/null").unwrap().into()),
+        ("folder", || File::open(".").unwrap().into()),
+        ("reading end of a pipe", || io::pipe().unwrap().0.into()),
+        ("unconnected socket", || OwnedFd::from(UnixDatagram::unbound().unwrap()).into()),
         #[cfg(target_os = "linux")]
         ("full disk", || File::options().write(true).open("/dev/full").unwrap().into()),
     ];
@@ -251,7 +259,7 @@ fn the_caller_never_panics_whichever_of_its_outputs_is_broken() {
                 [(&[][..], true), (&["41000"], true), (&["lots"], false), (&["-1"], false)]
             {
                 let case = format!("{arguments:?}, output: {out_name}, errors: {errors_name}");
-                let succeeds = is_valid && out_name == "works";
+                let succeeds = is_valid && matches!(out_name, "works" | "discarded");
                 let output = adviser_writing_to(out(), errors(), arguments);
                 assert_eq!(output.status.code(), Some(if succeeds { 0 } else { 1 }), "{case}");
 
