@@ -116,5 +116,6 @@
   of amounts. Even for 0.00, it reads like "Bob, through Morgan, died first, so 45000.00 passes on".
 - The caller refuses an amount with more than two digits after the point, even zeros. It prints no
   worksheet, gives the reason in one line on standard error, and exits with 1.
-- If writing the worksheet fails, as on a full disk or a closed pipe, the caller gives the reason in
-  one line on standard error, and exits with 1. It exits with 1 even if it can't write that line.
+- If writing the worksheet fails, as on a full disk, a closed pipe or an output that's open only for
+  reading, the caller gives the reason in one line on standard error, and exits with 1. It exits with
+  1 even if it can't write that line.

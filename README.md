@@ -40,6 +40,10 @@ cargo run --manifest-path hosts/rust/Cargo.toml -- 41000
 cargo test --manifest-path hosts/rust/Cargo.toml
 ```
 
+If the caller can't write the worksheet, it says why and exits with 1. The exception is an output
+that was closed before it started, as with `>&-`. Rust puts `/dev/null` in its place before `main`
+runs, so it looks like one that's discarded on purpose, and the caller exits with 0.
+
 ## Call it
 Add `stet_estate = { path = "dist/rust" }` to your dependencies. `cargo doc` describes each type.
 
@@ -213,7 +217,8 @@ A *mistake* is any `Problem` but `NoHeir`.
   all of which drop out, take less.
 - That the printed branches in the column of amounts are all survivors, and add up to what their gift
   or share pays. That's read back for every family of an ancestor and four descendants.
-- The wording of each refusal, and the Rust caller, including on a closed pipe or a full disk.
+- The wording of each refusal, and the Rust caller, including how it reads an amount, and what it
+  does on a closed pipe, a full disk or an output that's open only for reading.
 
 Every field of the distribution is also compared with a plain model, on generated estates.
 

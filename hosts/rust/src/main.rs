@@ -31,8 +31,19 @@ fn run() -> Result<(), Box<dyn Error>> {
     }
 
     let result = distribute(&estate, &sample::rules())?;
-    let mut out = io::stdout().lock();
-    write!(out, "{}", Worksheet(&result))
-        .and_then(|()| out.flush())
+    print(&Worksheet(&result).to_string())
         .map_err(|error| format!("can't write the worksheet: {error}").into())
+}
+
+/// Writes to standard output as a file, since `Stdout` reports success if it isn't open for writing.
+#[cfg(unix)]
+fn print(text: &str) -> io::Result<()> {
+    use std::{fs::File, os::fd::AsFd};
+    File::from(io::stdout().as_fd().try_clone_to_owned()?).write_all(text.as_bytes())
+}
+
+#[cfg(not(unix))]
+fn print(text: &str) -> io::Result<()> {
+    let mut out = io::stdout().lock();
+    out.write_all(text.as_bytes()).and_then(|()| out.flush())
 }
