@@ -1,11 +1,7 @@
 # Notes
 
 ## Open questions about the spec
-- **What should an advance that's more than its share's part do?** Taking it off would pay a negative
-  amount, against rule 5, and refusing the case would break rule 8. So for now that share pays 0.00,
-  nothing is paid back, and the others divide without it. If 30,000.00 is left equally to Ann, Sam
-  and Tom, and Ann's advance is 60,000.00, she gets 0.00 and they get 15,000.00 each. Her working
-  still gives all 60,000.00 as counted. Is that right, or should it give only the part that was used?
+None.
 
 ## Rules that must always hold
 1. **Every cent is accounted for.** Debts paid and gifts distributed equal the estate's value.
@@ -62,6 +58,8 @@
   gives one figure for all of them. Nobody takes on anything from a gift that's reduced or fails.
 - A share of the remainder, or an heir at law's share, may give an advance, which is 0.00 by default.
   All of it counts if the share has a taker, whoever that is, and none if the share fails.
+- An advance belongs to a share, and not to a person. One that's entered on two shares is charged
+  twice, and none is carried to the same person's other shares, or charged to one branch of a share.
 - The advances that count on the will's shares are added to the remainder, that sum is divided by the
   weights, and each share's advance comes off its part. A family divides what the share then pays.
   A failed share that goes to the heirs at law passes on its part of the same sum.
@@ -70,6 +68,8 @@
 - If that division, odd cents included, would pay a share less than 0.00, every share whose advance is
   more than its exact part drops out, with its weight and its advance. That shrinks the other parts,
   so more may drop out in turn. Those pay 0.00 and keep their takers, and the rest divide as above.
+- Nothing is paid back by a share that drops out, and its working still gives the whole advance as
+  counted.
 - Each share's working, under the will or for an heir at law, says whether it dropped out. Paying
   0.00 isn't enough, and a share that fails never drops out.
 - Names match exactly, including case and spaces. Every name and class is checked, even one in a
@@ -90,6 +90,8 @@
 - Anti-lapse is tried for the first choice, and then for each substitute, once none of them can take.
   The will's rule governs its gifts and its shares of the remainder, and the heirs' rule governs the
   heirs at law. `must_survive` rules out either.
+- There's no rule for disclaimers. Someone who's entered as dead is treated as having died first, even
+  where that changes other branches' portions.
 - A survivor takes the whole of their branch, so their own children get none of it.
 - Where branches start at the children, someone who descends through two lines inherits through
   both. Where they start at the nearest survivors, each member of that generation heads one branch.
@@ -99,6 +101,8 @@
 - Odd cents aren't evened out across divisions, so someone who's listed first can gain a cent from
   each. That holds even where it decides a refusal: if 0.01 is left for two equal shares, and one
   fails to heirs at law who can't take, the case is refused only if that share is listed first.
+- An odd cent can decide whether an item is reduced, and so whether it's handed over. A larger debt
+  may then spare an item that a smaller one doesn't.
 - All of a payout that reaches someone who died first is added up, and divided once.
 - The working lists descents by generation, which is counted along a person's longest line of listed
   ancestors. It lists people in the order of their first portions.
@@ -112,6 +116,7 @@
 - It shows what was counted against a share, unless that's 0.00. For a share that dropped out, it
   prints a line like "dropped out, as its advance of 60000.00 is more than its part" instead. It lists
   the heirs at law, and so their advances, only if something reaches them.
+- It prints names as they're given, even with line breaks in them.
 - The row of a branch whose head died first keeps its place and indent, but has nothing in the column
   of amounts. Even for 0.00, it reads like "Bob, through Morgan, died first, so 45000.00 passes on".
 - The caller refuses an amount with more than two digits after the point, even zeros. It prints no

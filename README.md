@@ -29,6 +29,16 @@ finer rules.
 **0.00 never means "not yet valued".** An item that's listed at 0.00 is taken to be worthless, and is
 handed over even while debts are unpaid. Value every item before you rely on a distribution.
 
+**An advance belongs to a share, and not to a person.** Enter it only once, since it's charged on
+each share that gives it, under the will or at law. What one share can't absorb isn't carried to the
+same person's other shares. On a family's share it comes off every branch, so to charge one branch,
+give each branch a share of its own.
+
+**There's no rule for disclaimers.** Where branches start at the nearest survivors, entering someone
+as dead can change other branches' portions. Leave 120,000.00 to Morgan's descendants, where Ann
+survives with four children, and Bob died first and left Dee and Eli. Those two get 30,000.00 each,
+but only 20,000.00 each if Ann is entered as dead.
+
 ## Try it
 Build the crate, and run the small caller in hosts/rust. It prints the worksheet for a
 [sample estate](hosts/rust/src/sample.rs), and an argument adds a late debt.

@@ -1,4 +1,5 @@
 # Reviews
+The owner has since decided every question below. NOTES.md has the rules as they stand.
 
 ## 2027-01-08, at f6ed30e: no bug found
 All of this was tried on the release crate, from a Rust caller that isn't committed.

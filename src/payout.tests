@@ -27,6 +27,22 @@ test "cousins share equally only if the branches start at the nearest survivors"
   expect receipts(modern.portions) == "A1 4.00, B1 4.00, B2 4.00"
 }
 
+test "entering someone as dead can cut another branch, if they start at the nearest survivors" {
+  ann_survived = each(true, false)
+  var people: List<family.Person> = [
+    dead("Morgan"),
+    family.Person { name: "Ann", survived: ann_survived, parents: ["Morgan"] },
+    dead("Bob", ["Morgan"]),
+    alive("Dee", ["Bob"]),
+    alive("Eli", ["Bob"]),
+  ]
+
+  for number in 1..=4 { people.push(alive("Ann's child {number}", ["Ann"])) }
+  payout = to_descendants("Morgan", 120_000, Family.new(people), :at_nearest_survivors)
+  expect receipts(payout.portions.filter(portion => portion.name == "Dee"))
+    == if ann_survived { "Dee 30000.00" } else { "Dee 20000.00" }
+}
+
 test "a living ancestor gets nothing from a gift to their descendants" {
   payout = to_descendants("Ann", 5, Family.new(morgans_people()), :at_children)
   expect receipts(payout.portions) == "Ann's son 5.00"

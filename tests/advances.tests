@@ -161,3 +161,11 @@ test "an heir at law can drop out, but a share that fails can't" {
   expect receipts(result.beneficiaries)
     == "Ann 0.00, Sam 15000.00, Tom 0.00, Dee 7500.00, Eli 7500.00"
 }
+
+test "an advance belongs to its share, and not to the person who takes that" {
+  twice = to_heirs([share("Ann", 12_000), share("Sam")])
+  expect received(pat_died_first(), twice) == "Ann 33000.00, Sam 57000.00"
+
+  case = estate_of(30_000, [share("Ann", 60_000), share("Ann"), share("Sam")])
+  expect received(case, to_others()) == "Ann 15000.00, Sam 15000.00"
+}
