@@ -1,6 +1,7 @@
 //! Estates far larger than any real one, in the shapes that cost the library most.
 
 use adviser::sample::{self, alive, asset, cash, dead, debt, item, money, share, to};
+use adviser::worksheet::Worksheet;
 use stet_estate::{
     distribute, AntiLapse, Asset, Branching, CashRank, Debt, Distribution, Estate, GoneItems,
     Loans, Money, Person, Rules, Share,
@@ -126,6 +127,23 @@ fn a_very_wide_family() {
     let children = (1..=MANY).map(|number| alive(&number.to_string(), &["0"])).collect();
     let result = distributed(&family_estate(children), &sample::rules());
     assert_eq!(result.remainder.shares[0].payout.portions.len(), MANY);
+}
+
+#[test]
+fn a_worksheet_of_many_heads_who_died_first_and_many_shares_that_drop_out() {
+    let mut people = vec![];
+    for number in 1..=MANY {
+        let name = number.to_string();
+        people.extend([dead(&name, &["0"]), alive(&format!("{name}'s heir"), &[&name])]);
+    }
+    let mut estate = family_estate(people);
+    estate.assets[0].value = money("5000.00");
+    let ahead = Share { advance: money("9000.00"), ..share("", 1, to("1's heir")) };
+    estate.remainder.extend(vec![ahead; MANY]);
+
+    let text = Worksheet(&distributed(&estate, &sample::rules())).to_string();
+    assert_eq!(text.matches("died first, so 0.05 passes on").count(), MANY);
+    assert_eq!(text.matches("dropped out").count(), MANY);
 }
 
 #[test]
