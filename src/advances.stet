@@ -31,6 +31,8 @@ pub fn split(amount: Amount, stakes: [Stake]) -> Division {
 
   sharing = drop_overdrawn(amount, stakes)
   payments = split_among_all(amount, sharing) else panic("the overdrawn stakes have dropped out")
+
+  // This is fair to the stakes that dropped out too, as they're already ahead of the rest.
   proof parts_are_fair(payments, amount, stakes, sharing)
   Division { payments, sharing }
 }
