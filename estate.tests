@@ -1,4 +1,4 @@
-import ./src/examples { dead, morgans_people, receipts, to, usual_rules }
+import ./tests/helpers { dead, morgans_people, receipts, to, usual_rules }
 import ./src/succession { Destination }
 
 // Morgan leaves a laptop and a rack to a friend, cash to Ann, and the rest to the family.

@@ -1,4 +1,4 @@
-import ./examples { morgans_succession, receipts, to, usual_rules }
+import ../tests/helpers { morgans_succession, receipts, to, usual_rules }
 import ./money { Money }
 
 const equipment: List<Asset> = [

@@ -1,4 +1,4 @@
-import ./examples { morgans_succession, receipts, to }
+import ../tests/helpers { morgans_succession, receipts, to }
 
 fn share(weight: Weight, name: Text) -> Share {
   Share { label: name, weight, destination: to(name) }

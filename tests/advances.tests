@@ -3,7 +3,7 @@
 import /estate { Estate, distribute }
 import /src/assets { Asset }
 import /src/debts { Debt }
-import /src/examples { alive, dead, receipts, to, usual_rules }
+import /tests/helpers { alive, dead, receipts, to, usual_rules }
 import /src/gifts { Gift }
 import /src/money { Amount }
 import /src/remainder { Share, ShareLine }

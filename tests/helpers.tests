@@ -1,9 +1,9 @@
 // Helpers for the tests of several modules.
 
-import ./family { Family, Person }
-import ./payout { Portion }
-import ./rules { Rules }
-import ./succession { AntiLapse, Destination, Succession }
+import ../src/family { Family, Person }
+import ../src/payout { Portion }
+import ../src/rules { Rules }
+import ../src/succession { AntiLapse, Destination, Succession }
 
 pub fn alive(name: Text, parents: [Text] = []) -> Person {
   Person { name, survived: true, parents }
