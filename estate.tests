@@ -1,5 +1,6 @@
-import ./tests/helpers { dead, morgans_people, receipts, to, usual_rules }
-import ./src/succession { Destination }
+import ./tests/helpers {
+  cash, dead, debt, family_share, item, morgans_people, received, share, usual_rules,
+}
 
 // Morgan leaves a laptop and a rack to a friend, cash to Ann, and the rest to the family.
 fn morgans_estate(owed: Amount) -> Estate {
@@ -9,32 +10,28 @@ fn morgans_estate(owed: Amount) -> Estate {
       Asset { name: "laptop", value: 100 },
       Asset { name: "rack", value: 40, is_gone: true },
     ],
-    debts: [Debt { creditor: "Bank", class: "ordinary", amount: owed }],
+    debts: [debt(owed)],
     people: morgans_people(),
     gifts: [
-      Gift { label: "1", subject: :item("laptop"), class: "item", destination: to("Friend") },
-      Gift { label: "2", subject: :item("rack"), class: "item", destination: to("Friend") },
-      Gift { label: "3", subject: :cash(200), class: "cash", destination: to("Ann") },
-      Gift { label: "4", subject: :cash(50), class: "cash", destination: to("Late friend") },
+      item("laptop", "Friend"),
+      item("rack", "Friend"),
+      cash(200, "Ann"),
+      cash(50, "Late friend"),
     ],
-    remainder: [
-      Share { label: "5", weight: 1, destination: Destination { to: :descendants_of("Morgan") } },
-    ],
+    remainder: [family_share("Morgan")],
   }
 }
 
-fn received(owed: Amount) -> Text {
-  receipts(distribute(morgans_estate(owed), usual_rules()).beneficiaries)
-}
+fn left_after(owed: Amount) -> Text { received(morgans_estate(owed), usual_rules()) }
 
 test "a lapsed gift falls into the remainder, and each beneficiary has one total" {
-  expect received(300) == "Friend 100.00, Ann 400.00, Dee 100.00, Fay 50.00, Gus 50.00"
+  expect left_after(300) == "Friend 100.00, Ann 400.00, Dee 100.00, Fay 50.00, Gus 50.00"
 }
 
 test "as debts grow they take the remainder, then the cash, and then the items" {
-  expect received(699.99) == "Friend 100.00, Ann 200.01, Dee 0.00, Fay 0.00, Gus 0.00"
-  expect received(700.01) == "Friend 100.00, Ann 199.99, Dee 0.00, Fay 0.00, Gus 0.00"
-  expect received(900.01) == "Friend 99.99, Ann 0.00, Dee 0.00, Fay 0.00, Gus 0.00"
+  expect left_after(699.99) == "Friend 100.00, Ann 200.01, Dee 0.00, Fay 0.00, Gus 0.00"
+  expect left_after(700.01) == "Friend 100.00, Ann 199.99, Dee 0.00, Fay 0.00, Gus 0.00"
+  expect left_after(900.01) == "Friend 99.99, Ann 0.00, Dee 0.00, Fay 0.00, Gus 0.00"
 }
 
 test "an insolvent estate pays what it has to its creditors" {
@@ -85,20 +82,14 @@ test "the largest amounts and weights don't overflow" {
   value = Money.units(each(0, 1, most - 1, most))
   owed = Money.units(each(0, 1, most - 1, most))
   given = each(0, 1, most / 2)
-  gift = Gift {
-    label: "",
-    subject: :cash(Money.units(given)),
-    class: "cash",
-    destination: to("Bob"),
-  }
-
-  share = Share { label: "", weight: each(1, most), destination: to("Bob") }
+  gift = cash(Money.units(given), "Bob")
+  bobs = share("Bob", weight: each(1, most))
   estate = Estate {
     assets: [Asset { name: "savings", value }],
-    debts: [Debt { creditor: "Bank", class: "ordinary", amount: owed }],
+    debts: [debt(owed)],
     people: morgans_people(),
     gifts: [gift, gift],
-    remainder: [share, share],
+    remainder: [bobs, bobs],
   }
 
   result = distribute(estate, usual_rules())

@@ -1,4 +1,5 @@
 import ./money { Money }
+import /tests/helpers { debt, loan }
 
 const order: List<Text> = ["funeral", "ordinary"]
 
@@ -21,28 +22,25 @@ test "each class has to have one place in the order" {
 }
 
 test "debts that are too large to add up are refused" {
-  loan = Debt { creditor: "Bank", class: "ordinary", amount: Money.units(Int.max_value()) }
-  expect pay(100, [loan], [], order)[0].paid == 100
-  expect pay(100, [loan, loan], [], order) fails :too_large
+  largest = debt(Money.units(Int.max_value()))
+  expect pay(100, [largest], [], order)[0].paid == 100
+  expect pay(100, [largest, largest], [], order) fails :too_large
 }
 
 const rack = Asset { name: "rack", value: 100 }
 
-fn on_rack(amount: Amount, class: Text = "ordinary") -> Debt {
-  Debt { creditor: "Bank", class, amount, security: "rack" }
-}
-
 test "debts use up their security in the order that they're listed, whatever their classes" {
-  lines = pay(100, [on_rack(70), on_rack(0), on_rack(70), on_rack(70, "funeral")], [rack], order)
+  loans = [loan(70, "rack"), loan(0, "rack"), loan(70, "rack"), loan(70, "rack", "funeral")]
+  lines = pay(100, loans, [rack], order)
   expect lines.map(line => line.covered) == [70, 0, 30, 0]
   expect lines.map(line => line.paid) == [70, 0, 30, 0]
 }
 
 test "an asset that's gone covers nothing" {
-  line = pay(10, [on_rack(70)], [Asset { ..rack, is_gone: true }], order)[0]
+  line = pay(10, [loan(70, "rack")], [Asset { ..rack, is_gone: true }], order)[0]
   expect line.covered == 0 and line.paid == 10
 }
 
 test "a security has to be listed, even for a debt of nothing" {
-  expect pay(100, [on_rack(Amount(each(0, 1)))], [], order) fails :unknown_asset("rack")
+  expect pay(100, [loan(Amount(each(0, 1)), "rack")], [], order) fails :unknown_asset("rack")
 }

@@ -1,4 +1,4 @@
-import ../tests/helpers { alive, dead, morgans_people }
+import /tests/helpers { alive, dead, morgans_people }
 
 test "a line that has died out isn't a branch" {
   family = Family.new(morgans_people())

@@ -1,4 +1,4 @@
-import ../tests/helpers { morgans_succession, receipts, to, usual_rules }
+import /tests/helpers { cash, item, morgans_succession, receipts, usual_rules }
 import ./money { Money }
 
 const equipment: List<Asset> = [
@@ -7,30 +7,22 @@ const equipment: List<Asset> = [
   Asset { name: "stickers", value: 0 },
 ]
 
-fn item(name: Text, beneficiary: Text) -> Gift {
-  Gift { label: name, subject: :item(name), class: "item", destination: to(beneficiary) }
-}
-
-fn cash(amount: Amount, beneficiary: Text, class: Text = "cash") -> Gift {
-  Gift { label: "cash", subject: :cash(amount), class, destination: to(beneficiary) }
-}
-
 fn lines(fund: Amount, gifts: [Gift], gone_items: GoneItems = :gift_fails) -> List<GiftLine> {
   rules = Rules { ..usual_rules(), gone_items }
   pay(fund, gifts, equipment, [], rules, morgans_succession(rules.anti_lapse))
 }
 
-fn paid(fund: Amount, gifts: [Gift]) -> List<Amount> {
+fn payments(fund: Amount, gifts: [Gift]) -> List<Amount> {
   lines(fund, gifts).map(line => line.payout.amount)
 }
 
 test "cash is reduced first and in proportion, then items, and protected gifts last" {
   gifts = [cash(60, "Ann"), item("laptop", "Friend"), cash(20, "Dee"), cash(10, "Fay", "protected")]
-  expect paid(500, gifts) == [60, 100, 20, 10]
-  expect paid(150, gifts) == [30, 100, 10, 10]
-  expect paid(110, gifts) == [0, 100, 0, 10]
-  expect paid(35, gifts) == [0, 25, 0, 10]
-  expect paid(4, gifts) == [0, 0, 0, 4]
+  expect payments(500, gifts) == [60, 100, 20, 10]
+  expect payments(150, gifts) == [30, 100, 10, 10]
+  expect payments(110, gifts) == [0, 100, 0, 10]
+  expect payments(35, gifts) == [0, 25, 0, 10]
+  expect payments(4, gifts) == [0, 0, 0, 4]
 }
 
 test "an item is handed over only if nothing is taken off it" {
@@ -82,7 +74,7 @@ test "an item that's gone fails as gone, even if its beneficiary also died" {
 test "a gift that lapses leaves more for the others" {
   gifts = [item("laptop", "Late friend"), cash(100, "Ann")]
   expect lines(100, gifts)[0].outcome == :lapsed
-  expect paid(100, gifts) == [0, 100]
+  expect payments(100, gifts) == [0, 100]
 }
 
 test "a redirected gift is reduced like any other, and then divided" {

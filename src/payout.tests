@@ -1,4 +1,4 @@
-import ../tests/helpers { alive, dead, morgans_people, receipts }
+import /tests/helpers { alive, dead, morgans_people, receipts }
 
 test "each branch gets an equal part, and a dead head's part is divided in turn" {
   payout = to_descendants("Morgan", 100.03, Family.new(morgans_people()), :at_children)

@@ -1,8 +1,4 @@
-import ../tests/helpers { morgans_succession, receipts, to }
-
-fn share(weight: Weight, name: Text) -> Share {
-  Share { label: name, weight, destination: to(name) }
-}
+import /tests/helpers { morgans_succession, paid, share }
 
 fn divided(
   amount: Amount,
@@ -14,17 +10,15 @@ fn divided(
   divide(amount, shares, failed_shares, heirs, succession, succession)
 }
 
-fn paid(lines: [ShareLine]) -> Text { receipts(lines.flat_map(line => line.payout.portions)) }
-
 test "the remainder is divided by weight, and a dead heir's share by branch" {
-  result = divided(100, [share(1, "Ann"), share(2, "Bob")], each(FailedShares.all))
+  result = divided(100, [share("Ann"), share("Bob", weight: 2)], each(FailedShares.all))
   expect paid(result.shares) == "Ann 33.33, Dee 33.34, Fay 16.67, Gus 16.66"
   expect result.undisposed == 0
 }
 
 test "a failed share goes to the other shares or to the heirs at law, as the rules say" {
-  shares = [share(1, "Ann"), share(4, "Cat"), share(3, "Friend")]
-  heirs = [share(1, "Late friend"), share(1, "Dee")]
+  shares = [share("Ann"), share("Cat", weight: 4), share("Friend", weight: 3)]
+  heirs = [share("Late friend"), share("Dee")]
 
   others = divided(80, shares, :to_other_shares, heirs)
   expect paid(others.shares) == "Ann 20.00, Friend 60.00" and others.shares[1].route is none
@@ -36,20 +30,17 @@ test "a failed share goes to the other shares or to the heirs at law, as the rul
 }
 
 test "the heirs at law take it all if the will has no share that stands" {
-  heirs = [share(1, "Dee")]
-  expect paid(divided(7, [share(1, "Cat")], each(FailedShares.all), heirs).heirs_at_law)
-    == "Dee 7.00"
+  heirs = [share("Dee")]
+  expect paid(divided(7, [share("Cat")], each(FailedShares.all), heirs).heirs_at_law) == "Dee 7.00"
   expect paid(divided(7, [], each(FailedShares.all), heirs).heirs_at_law) == "Dee 7.00"
 }
 
 test "money that nobody can take is refused, but an empty remainder needs no heir" {
-  expect divided(8, [share(3, "Ann"), share(1, "Cat")], :to_heirs_at_law) fails :no_heir(2)
-  expect divided(8, [], :to_other_shares, [share(1, "Cat")]) fails :no_heir(8)
+  expect divided(8, [share("Ann", weight: 3), share("Cat")], :to_heirs_at_law) fails :no_heir(2)
+  expect divided(8, [], :to_other_shares, [share("Cat")]) fails :no_heir(8)
   expect divided(0, [], :to_other_shares).amount == 0
 }
 
 test "an heir at law's name is checked even if nothing passes to them" {
-  expect divided(8, [share(1, "Ann")], :to_other_shares, [share(1, "De")]) fails :unknown_person(
-    "De"
-  )
+  expect divided(8, [share("Ann")], :to_other_shares, [share("De")]) fails :unknown_person("De")
 }

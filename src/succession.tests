@@ -1,4 +1,4 @@
-import ../tests/helpers { morgans_succession, receipts, to }
+import /tests/helpers { morgans_succession, receipts, to }
 
 test "a beneficiary who survived takes, whatever else the will says" {
   destination = Destination { to: :person("Ann"), substitutes: [:person("Friend")] }

@@ -1,37 +1,10 @@
-// Whole cases with advances. The owner worked out the first six by hand.
+// Whole cases with advances.
 
+import ./helpers { cash, debt, estate_of, paid, receipts, received, share, usual_rules }
 import /estate { Estate, distribute }
-import /src/assets { Asset }
-import /src/debts { Debt }
-import /tests/helpers { alive, dead, receipts, to, usual_rules }
-import /src/gifts { Gift }
 import /src/money { Amount }
 import /src/remainder { Share, ShareLine }
 import /src/rules { Rules }
-
-fn estate_of(savings: Amount, remainder: List<Share>) -> Estate {
-  Estate {
-    assets: [Asset { name: "savings", value: savings }],
-    debts: [],
-    people: [
-      dead("Morgan"),
-      alive("Ann", ["Morgan"]),
-      dead("Bob", ["Morgan"]),
-      alive("Dee", ["Bob"]),
-      alive("Eli", ["Bob"]),
-      dead("Pat"),
-      alive("Sam"),
-      alive("Tom"),
-      alive("Fund"),
-    ],
-    gifts: [],
-    remainder,
-  }
-}
-
-fn share(name: Text, advance: Amount = 0) -> Share {
-  Share { label: "", weight: 1, destination: to(name), advance }
-}
 
 fn to_others() -> Rules {
   Rules { ..usual_rules(), anti_lapse: :everyone, heirs_anti_lapse: :everyone }
@@ -41,16 +14,12 @@ fn to_heirs(heirs_at_law: List<Share>) -> Rules {
   Rules { ..to_others(), failed_shares: :to_heirs_at_law, heirs_at_law }
 }
 
-fn received(case: Estate, rules: Rules) -> Text { receipts(distribute(case, rules).beneficiaries) }
-
-fn paid(lines: [ShareLine]) -> Text { receipts(lines.flat_map(line => line.payout.portions)) }
-
 fn counted(lines: [ShareLine]) -> List<Amount> { lines.map(line => line.counted) }
 
 fn dropped_out(lines: [ShareLine]) -> List<Bool> { lines.map(line => line.dropped_out) }
 
 test "an advance counts against its share, and is no part of the estate" {
-  case = estate_of(90_000, [share("Ann", 30_000), share("Sam"), share("Tom")])
+  case = estate_of(90_000, [share("Ann", advance: 30_000), share("Sam"), share("Tom")])
   result = distribute(case, to_others())
   expect result.estate_value == 90_000 and result.remainder.amount == 90_000
   expect receipts(result.beneficiaries) == "Ann 10000.00, Sam 40000.00, Tom 40000.00"
@@ -58,27 +27,22 @@ test "an advance counts against its share, and is no part of the estate" {
 }
 
 test "advances leave debts and gifts alone, and a family divides what its share then pays" {
-  var case = estate_of(100_000, [Share { ..share("Ann", 5000), weight: 2 }, share("Bob", 15_000)])
-  case.debts.push(Debt { creditor: "Card", class: "ordinary", amount: 10_000 })
-  case.gifts.push(Gift {
-    label: "",
-    subject: :cash(20_000),
-    class: "cash",
-    destination: to("Fund"),
-  })
-
+  var case =
+    estate_of(100_000, [share("Ann", weight: 2, advance: 5000), share("Bob", advance: 15_000)])
+  case.debts.push(debt(10_000))
+  case.gifts.push(cash(20_000, "Fund"))
   result = distribute(case, to_others())
   expect result.debts_paid == 10_000 and result.remainder.amount == 70_000
   expect receipts(result.beneficiaries) == "Fund 20000.00, Ann 55000.00, Dee 7500.00, Eli 7500.00"
 }
 
 test "odd cents are given out before an advance comes off" {
-  case = estate_of(100, [share("Ann"), share("Sam"), share("Tom", 0.01)])
+  case = estate_of(100, [share("Ann"), share("Sam"), share("Tom", advance: 0.01)])
   expect received(case, to_others()) == "Ann 33.34, Sam 33.34, Tom 33.32"
 }
 
 fn pat_died_first() -> Estate {
-  estate_of(90_000, [share("Ann", 12_000), share("Sam"), share("Pat", 6000)])
+  estate_of(90_000, [share("Ann", advance: 12_000), share("Sam"), share("Pat", advance: 6000)])
 }
 
 test "an advance is ignored if its share fails, and counts against a substitute" {
@@ -96,7 +60,7 @@ test "an advance is ignored if its share fails, and counts against a substitute"
 test "the heirs at law get a failed share's part of the sum, and count only their own advances" {
   expect received(pat_died_first(), to_heirs([])) fails :no_heir(34_000)
 
-  result = distribute(pat_died_first(), to_heirs([share("Ann"), share("Bob", 4000)]))
+  result = distribute(pat_died_first(), to_heirs([share("Ann"), share("Bob", advance: 4000)]))
   expect paid(result.remainder.shares) == "Ann 22000.00, Sam 34000.00"
   expect paid(result.remainder.heirs_at_law) == "Ann 19000.00, Dee 7500.00, Eli 7500.00"
   expect receipts(result.beneficiaries) == "Ann 41000.00, Sam 34000.00, Dee 7500.00, Eli 7500.00"
@@ -105,7 +69,7 @@ test "the heirs at law get a failed share's part of the sum, and count only thei
 const nearly_most: Amount = 92_233_720_368_547_757.07
 
 test "the estate's value and every advance, counted or not, share one limit" {
-  var case = estate_of(nearly_most, [share("Ann", 1), share("Pat")])
+  var case = estate_of(nearly_most, [share("Ann", advance: 1), share("Pat")])
   expect received(case, to_others()) == "Ann 92233720368547757.07"
 
   case.remainder[1].advance = 0.01
@@ -113,33 +77,34 @@ test "the estate's value and every advance, counted or not, share one limit" {
 }
 
 test "the limit counts an heir at law who isn't needed, and the value that debts take" {
-  var case = estate_of(nearly_most, [share("Ann", 1)])
-  case.debts.push(Debt { creditor: "Card", class: "ordinary", amount: nearly_most })
-  heir = share(each("Sam", "Pat"), each(0.01, nearly_most))
+  var case = estate_of(nearly_most, [share("Ann", advance: 1)])
+  case.debts.push(debt(nearly_most))
+  heir = share(each("Sam", "Pat"), advance: each(0.01, nearly_most))
   expect received(case, to_heirs([heir])) fails :too_large
 }
 
 test "a share whose advance is more than its part keeps its taker, and pays nothing" {
-  case = estate_of(30_000, [share("Bob", 60_000), share("Sam"), share("Tom")])
+  case = estate_of(30_000, [share("Bob", advance: 60_000), share("Sam"), share("Tom")])
   result = distribute(case, to_others())
   expect receipts(result.beneficiaries) == "Dee 0.00, Eli 0.00, Sam 15000.00, Tom 15000.00"
   expect counted(result.remainder.shares) == [60_000, 0, 0]
 }
 
 test "a failed share's part shrinks with the others when a share drops out" {
-  case = estate_of(30_000, [share("Ann", 90_000), share("Sam"), share("Pat")])
+  case = estate_of(30_000, [share("Ann", advance: 90_000), share("Sam"), share("Pat")])
   expect received(case, to_heirs([])) fails :no_heir(15_000)
-  expect received(case, to_heirs([share("Ann"), share("Tom", 20_000)]))
+  expect received(case, to_heirs([share("Ann"), share("Tom", advance: 20_000)]))
     == "Ann 15000.00, Sam 15000.00, Tom 0.00"
 }
 
 test "an empty remainder needs no heir, whatever was advanced" {
-  case = estate_of(0, [share("Ann", 30_000), share("Sam"), share("Pat")])
+  case = estate_of(0, [share("Ann", advance: 30_000), share("Sam"), share("Pat")])
   expect received(case, to_heirs([])) == "Ann 0.00, Sam 0.00"
 }
 
 test "each share says whether it dropped out, and still gives its whole advance as counted" {
-  case = estate_of(30_000, [share("Ann", 90_000), share("Sam", 40_000), share("Tom")])
+  case =
+    estate_of(30_000, [share("Ann", advance: 90_000), share("Sam", advance: 40_000), share("Tom")])
   lines = distribute(case, to_others()).remainder.shares
   expect paid(lines) == "Ann 0.00, Sam 0.00, Tom 30000.00"
   expect dropped_out(lines) == [true, true, false] and counted(lines) == [90_000, 40_000, 0]
@@ -147,15 +112,16 @@ test "each share says whether it dropped out, and still gives its whole advance 
 
 test "a share drops out only once its advance is more than its part with its odd cent" {
   advance: Amount = each(15_000, 15_000.01, 15_000.02)
-  case = estate_of(30_000, [share("Ann", advance), share("Sam"), share("Tom")])
+  case = estate_of(30_000, [share("Ann", advance: advance), share("Sam"), share("Tom")])
   lines = distribute(case, to_others()).remainder.shares
   expect paid(lines) == "Ann 0.00, Sam 15000.00, Tom 15000.00"
   expect dropped_out(lines) == [advance == 15_000.02, false, false]
 }
 
 test "an heir at law can drop out, but a share that fails can't" {
-  case = estate_of(30_000, [share("Ann", 60_000), share("Sam"), share("Pat", 90_000)])
-  result = distribute(case, to_heirs([share("Tom", 20_000), share("Bob")]))
+  case =
+    estate_of(30_000, [share("Ann", advance: 60_000), share("Sam"), share("Pat", advance: 90_000)])
+  result = distribute(case, to_heirs([share("Tom", advance: 20_000), share("Bob")]))
   expect dropped_out(result.remainder.shares) == [true, false, false]
   expect dropped_out(result.remainder.heirs_at_law) == [true, false]
   expect receipts(result.beneficiaries)
@@ -163,9 +129,9 @@ test "an heir at law can drop out, but a share that fails can't" {
 }
 
 test "an advance belongs to its share, and not to the person who takes that" {
-  twice = to_heirs([share("Ann", 12_000), share("Sam")])
+  twice = to_heirs([share("Ann", advance: 12_000), share("Sam")])
   expect received(pat_died_first(), twice) == "Ann 33000.00, Sam 57000.00"
 
-  case = estate_of(30_000, [share("Ann", 60_000), share("Ann"), share("Sam")])
+  case = estate_of(30_000, [share("Ann", advance: 60_000), share("Ann"), share("Sam")])
   expect received(case, to_others()) == "Ann 15000.00, Sam 15000.00"
 }

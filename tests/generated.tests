@@ -2,6 +2,7 @@
 // classes, so that gifts often meet in one class or one family.
 
 import random { Rng }
+import ./helpers { family_share }
 import ./model
 import /estate { Distribution, Estate }
 import /src/assets { Asset }
@@ -82,14 +83,13 @@ fn still_in(lines: [ShareLine]) -> List<ShareLine> { lines.filter(line => not li
 // every generation of eight people divides exactly.
 test "they agree when people inherit through several parents" (seed: u64, branching: Branching) {
   var rng = random.new(seed)
-  heirs = Share { label: "", weight: 1, destination: Destination { to: :descendants_of("0") } }
   rules = Rules { ..some_rules(edit rng), branching, heirs_at_law: [] }
   estate = Estate {
     assets: [Asset { name: "savings", value: Money.units(420.pow(people_count - 1)) }],
     debts: [],
     people: some_people(edit rng, 3),
     gifts: [],
-    remainder: [heirs],
+    remainder: [family_share("0")],
   }
 
   result = agreed_distribution(estate, rules) else return

@@ -1,50 +1,29 @@
-// Whole cases with secured loans. The owner worked out all but the last two by hand.
+// Whole cases with secured loans.
 
+import ./helpers { cash, debt, estate_of, item, loan, receipts, share, usual_rules }
 import /estate { Distribution, Estate, distribute }
 import /src/assets { Asset }
 import /src/debts { Debt }
-import /tests/helpers { alive, dead, receipts, to, usual_rules }
 import /src/gifts { Gift }
 import /src/money { Amount, Money }
-import /src/remainder { Share }
 import /src/rules { Rules }
 
-// The remainder goes to Ann.
-fn estate_of(savings: Amount, items: List<Asset>, debts: List<Debt>, gifts: List<Gift>) -> Estate {
-  Estate {
-    assets: items + [Asset { name: "savings", value: savings }],
-    debts,
-    people: [
-      dead("Morgan"),
-      alive("Ann", ["Morgan"]),
-      dead("Bob", ["Morgan"]),
-      alive("Dee", ["Bob"]),
-      alive("Eli", ["Bob"]),
-      dead("Pat"),
-      alive("Sam"),
-      alive("Tom"),
-      alive("Fund"),
-    ],
-    gifts,
-    remainder: [Share { label: "", weight: 1, destination: to("Ann") }],
-  }
-}
-
-fn loan(amount: Amount, security: Text) -> Debt {
-  Debt { creditor: "Bank", class: "ordinary", amount, security }
-}
-
-fn card(amount: Amount) -> Debt { Debt { creditor: "Card", class: "ordinary", amount } }
-
-fn item(name: Text, beneficiary: Text) -> Gift {
-  Gift { label: "", subject: :item(name), class: "items", destination: to(beneficiary) }
+// The items are listed before the savings, and the remainder goes to Ann.
+fn estate_with(
+  savings: Amount,
+  items: List<Asset>,
+  debts: List<Debt>,
+  gifts: List<Gift>,
+) -> Estate {
+  case = estate_of(savings, [share("Ann")])
+  Estate { ..case, assets: items + case.assets, debts, gifts }
 }
 
 fn passing() -> Rules {
   Rules {
     ..usual_rules(),
     debt_order: ["expenses", "ordinary"],
-    gift_order: ["items", "cash"],
+    gift_order: ["item", "cash"],
     anti_lapse: :everyone,
   }
 }
@@ -53,23 +32,22 @@ fn clearing() -> Rules { Rules { ..passing(), loans: :estate_clears } }
 
 fn covered(result: Distribution) -> List<Amount> { result.debts.map(line => line.covered) }
 
-fn paid(result: Distribution) -> List<Amount> { result.debts.map(line => line.paid) }
+fn repaid(result: Distribution) -> List<Amount> { result.debts.map(line => line.paid) }
 
 fn mortgaged_flat_and(savings: Amount) -> Estate {
-  legacy = Gift { label: "", subject: :cash(20_000), class: "cash", destination: to("Fund") }
   flat = Asset { name: "flat", value: 300_000 }
-  estate_of(savings, [flat], [loan(200_000, "flat")], [item("flat", "Sam"), legacy])
+  estate_with(savings, [flat], [loan(200_000, "flat")], [item("flat", "Sam"), cash(20_000, "Fund")])
 }
 
 fn financed_rack_and(savings: Amount) -> Estate {
   rack = Asset { name: "rack", value: 3000 }
-  estate_of(savings, [rack], [loan(2000, "rack")], [item("rack", "Sam")])
+  estate_with(savings, [rack], [loan(2000, "rack")], [item("rack", "Sam")])
 }
 
 test "a flat passes with its mortgage, which spares the cash gift and the remainder" {
   result = distribute(mortgaged_flat_and(150_000), passing())
   expect result.estate_value == 450_000
-  expect covered(result) == [200_000] and paid(result) == [200_000]
+  expect covered(result) == [200_000] and repaid(result) == [200_000]
   expect result.gifts[0].is_in_kind and result.gifts[0].taken_on == 200_000
   expect receipts(result.beneficiaries) == "Sam 100000.00, Fund 20000.00, Ann 130000.00"
 }
@@ -78,35 +56,35 @@ test "a secured lender is paid ahead of the funeral, unless its security is gone
   var case = financed_rack_and(500)
   case.debts.push(Debt { creditor: "Funeral", class: "expenses", amount: 2500 })
   result = distribute(case, passing())
-  expect paid(result) == [2000, 1500]
+  expect repaid(result) == [2000, 1500]
   rack = result.gifts[0]
   expect rack.due == 1000 and rack.payout.amount == 0 and not rack.is_in_kind and rack.taken_on == 0
 
   case.assets[0].is_gone = true
   gone = distribute(case, passing())
-  expect covered(gone) == [0, 0] and paid(gone) == [0, 500]
+  expect covered(gone) == [0, 0] and repaid(gone) == [0, 500]
 }
 
 test "a second lender's uncovered part ranks in its class, and the item still passes" {
   var case = financed_rack_and(1000)
-  case.debts += [Debt { ..loan(2500, "rack"), creditor: "Dealer" }, card(500)]
+  case.debts += [Debt { ..loan(2500, "rack"), creditor: "Dealer" }, debt(500)]
   result = distribute(case, passing())
-  expect covered(result) == [2000, 1000, 0] and paid(result) == [2000, 1750, 250]
+  expect covered(result) == [2000, 1000, 0] and repaid(result) == [2000, 1750, 250]
   expect result.gifts[0].is_in_kind and result.gifts[0].taken_on == 3000
   expect receipts(result.beneficiaries) == "Sam 0.00, Ann 0.00"
 
   case.debts[1].class = "expenses"
   preferred = distribute(case, passing())
-  expect covered(preferred) == [2000, 1000, 0] and paid(preferred) == [2000, 2000, 0]
+  expect covered(preferred) == [2000, 1000, 0] and repaid(preferred) == [2000, 2000, 0]
 }
 
 test "items are reduced in proportion to their net values, and then carry no loan" {
   var case = financed_rack_and(0)
   case.assets.push(Asset { name: "oscilloscope", value: 3000 })
   case.gifts.push(item("oscilloscope", "Tom"))
-  case.debts.push(card(1000))
+  case.debts.push(debt(1000))
   result = distribute(case, each(passing(), clearing()))
-  expect paid(result) == [2000, 1000]
+  expect repaid(result) == [2000, 1000]
   expect receipts(result.beneficiaries) == "Sam 750.00, Tom 2250.00, Ann 0.00"
   expect result.gifts.all(line => not line.is_in_kind and line.cleared == 0 and line.taken_on == 0)
 }
@@ -124,7 +102,7 @@ test "a gone item has no loans, so the cash that replaces it is its whole value"
   case.assets[0].is_gone = true
   rules = Rules { ..each(passing(), clearing()), gone_items: :cash_instead(:own_class) }
   result = distribute(case, rules)
-  expect covered(result) == [0] and paid(result) == [2000]
+  expect covered(result) == [0] and repaid(result) == [2000]
   expect receipts(result.beneficiaries) == "Sam 3000.00, Ann 1000.00"
 }
 
@@ -145,7 +123,7 @@ test "a gift that says its loans are cleared overrides the rule" {
 }
 
 test "the gifts to be cleared share what's left by their loans, and a family divides once" {
-  var case = estate_of(
+  var case = estate_with(
     1000.01,
     [
       Asset { name: "rack", value: 3000.01 },
@@ -160,7 +138,7 @@ test "the gifts to be cleared share what's left by their loans, and a family div
     ],
   )
 
-  case.gifts[1].class = each("items", "cash")
+  case.gifts[1].class = each("item", "cash")
   result = distribute(case, clearing())
   expect result.gifts.all(line => line.is_in_kind)
   expect result.gifts.map(line => line.cleared) == [666.67, 333.34, 0]
@@ -184,7 +162,7 @@ fn house_in_halves(debts: List<Debt>) -> Estate {
     Asset { name: "Tom's half", value: 150_000 },
   ]
 
-  estate_of(100_000, halves, debts, [item("Sam's half", "Sam"), item("Tom's half", "Tom")])
+  estate_with(100_000, halves, debts, [item("Sam's half", "Sam"), item("Tom's half", "Tom")])
 }
 
 test "two friends share a mortgaged house equally only if the mortgage is halved too" {
@@ -200,7 +178,7 @@ test "two friends share a mortgaged house equally only if the mortgage is halved
 // Enters a house as NOTES.md advises, with a part for each friend and each loan split likewise. The
 // house's value and its loans are given for a part of size 1.
 fn house_in_parts(sizes: [(Text, Int)], value: u8, loans: [u8], savings: u8) -> Estate {
-  var case = estate_of(Money.units(savings), [], [], [])
+  var case = estate_with(Money.units(savings), [], [], [])
   for (friend, size) in sizes {
     case.assets.push(Asset { name: friend, value: Money.units(size * value) })
     case.gifts.push(item(friend, friend))
@@ -233,8 +211,8 @@ test "the largest loans don't overflow" {
   owed = Amount(Money.units(each(0, 1, most / 2, most - 1, most)))
   savings = Amount(Money.units(most) - value)
   flat = Asset { name: "flat", value }
-  case = estate_of(savings, [flat], [loan(owed, "flat")], [item("flat", "Bob")])
+  case = estate_with(savings, [flat], [loan(owed, "flat")], [item("flat", "Bob")])
   result = distribute(case, each(passing(), clearing()))
-  expect covered(result) == [min(value, owed)] and paid(result) == [owed]
+  expect covered(result) == [min(value, owed)] and repaid(result) == [owed]
   expect result.gifts[0].payout.amount + result.gifts[0].taken_on == value
 }
