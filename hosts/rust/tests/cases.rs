@@ -1,55 +1,18 @@
 //! Worksheets that the owner worked out by hand.
 
-use adviser::sample::{self, alive, asset, cash, dead, money, share, to};
-use adviser::worksheet::Worksheet;
-use stet_estate::{distribute, AntiLapse, Destination, Estate, FailedShares, Rules, Share, Taker};
+mod common;
 
-fn estate_of(savings: &str, remainder: Vec<Share>) -> Estate {
-    Estate {
-        assets: vec![asset("savings", savings)],
-        debts: vec![],
-        people: vec![
-            dead("Morgan", &[]),
-            alive("Ann", &["Morgan"]),
-            dead("Bob", &["Morgan"]),
-            alive("Dee", &["Bob"]),
-            alive("Eli", &["Bob"]),
-            dead("Pat", &[]),
-            alive("Sam", &[]),
-            alive("Tom", &[]),
-        ],
-        gifts: vec![],
-        remainder,
-    }
-}
-
-fn rules() -> Rules {
-    Rules {
-        anti_lapse: AntiLapse::Everyone,
-        heirs_at_law: vec![],
-        heirs_anti_lapse: AntiLapse::Everyone,
-        ..sample::rules()
-    }
-}
-
-fn morgans_descendants() -> Destination {
-    Destination::with_defaults(Taker::DescendantsOf("Morgan".into()))
-}
-
-/// Returns the lines of the worksheet under `heading`, as far as the next blank one.
-fn section(heading: &str, estate: &Estate, rules: &Rules) -> Vec<String> {
-    let text = Worksheet(&distribute(estate, rules).unwrap()).to_string();
-    let lines = text.lines().skip_while(|line| !line.starts_with(heading)).skip(1);
-    lines.take_while(|line| !line.is_empty()).map(String::from).collect()
-}
+use adviser::sample::{alive, cash, share, to};
+use common::{advanced, descendants_of, estate_of, rules, section, worksheet};
+use stet_estate::{Estate, FailedShares, Rules};
 
 #[test]
 fn a_head_who_died_first_has_nothing_in_the_column_of_amounts() {
-    let mut estate = estate_of("90000.00", vec![share("1", 1, morgans_descendants())]);
+    let mut estate = estate_of("90000.00", vec![share("1", 1, descendants_of("Morgan"))]);
     estate.people.iter_mut().find(|person| person.name == "Eli").unwrap().survived = false;
     estate.people.extend([alive("Fay", &["Eli"]), alive("Gus", &["Eli"])]);
     assert_eq!(
-        section("Remainder", &estate, &rules()),
+        section("Remainder", &worksheet(&estate, &rules())),
         [
             "  1: to Morgan's descendants                           90000.00",
             "    Ann, through Morgan                                45000.00",
@@ -64,9 +27,9 @@ fn a_head_who_died_first_has_nothing_in_the_column_of_amounts() {
 
 #[test]
 fn a_head_who_died_first_is_marked_under_a_gift_and_even_for_nothing() {
-    let gifts = vec![cash("1", "0.01", morgans_descendants())];
+    let gifts = vec![cash("1", "0.01", descendants_of("Morgan"))];
     assert_eq!(
-        section("Gifts", &Estate { gifts, ..estate_of("0.01", vec![]) }, &rules()),
+        section("Gifts", &worksheet(&Estate { gifts, ..estate_of("0.01", vec![]) }, &rules())),
         [
             "  1: 0.01 to Morgan's descendants                          0.01",
             "    Ann, through Morgan                                    0.01",
@@ -77,10 +40,6 @@ fn a_head_who_died_first_is_marked_under_a_gift_and_even_for_nothing() {
     );
 }
 
-fn advanced(label: &str, name: &str, advance: &str) -> Share {
-    Share { advance: money(advance), ..share(label, 1, to(name)) }
-}
-
 #[test]
 fn each_share_that_dropped_out_says_so_with_its_own_advance() {
     let shares = vec![
@@ -89,7 +48,7 @@ fn each_share_that_dropped_out_says_so_with_its_own_advance() {
         share("3", 1, to("Tom")),
     ];
     assert_eq!(
-        section("Remainder", &estate_of("30000.00", shares), &rules()),
+        section("Remainder", &worksheet(&estate_of("30000.00", shares), &rules())),
         [
             "  1: to Ann                                                0.00",
             "    dropped out, as its advance of 90000.00 is more than its part",
@@ -110,7 +69,7 @@ fn a_share_that_pays_nothing_has_not_always_dropped_out() {
         let shares =
             vec![advanced("1", "Ann", advance), share("2", 1, to("Sam")), share("3", 1, to("Tom"))];
         assert_eq!(
-            section("Remainder", &estate_of("30000.00", shares), &rules()),
+            section("Remainder", &worksheet(&estate_of("30000.00", shares), &rules())),
             [
                 "  1: to Ann                                                0.00",
                 line,
@@ -134,8 +93,9 @@ fn an_heir_at_law_can_drop_out_but_a_share_that_fails_cannot() {
         heirs_at_law: vec![advanced("A", "Tom", "20000.00"), share("B", 1, to("Bob"))],
         ..rules()
     };
+    let text = worksheet(&estate, &rules);
     assert_eq!(
-        section("Remainder", &estate, &rules),
+        section("Remainder", &text),
         [
             "  1: to Ann                                                0.00",
             "    dropped out, as its advance of 60000.00 is more than its part",
@@ -144,7 +104,7 @@ fn an_heir_at_law_can_drop_out_but_a_share_that_fails_cannot() {
         ]
     );
     assert_eq!(
-        section("Of which to the heirs at law", &estate, &rules),
+        section("Of which to the heirs at law", &text),
         [
             "  A: to Tom                                                0.00",
             "    dropped out, as its advance of 20000.00 is more than its part",

@@ -1,10 +1,13 @@
 //! Estates far larger than any real one, in the shapes that cost the library most.
 
+mod common;
+
 use adviser::sample::{self, alive, asset, cash, dead, debt, item, money, share, to};
 use adviser::worksheet::Worksheet;
+use common::{advanced, loan};
 use stet_estate::{
-    distribute, AntiLapse, Asset, Branching, CashRank, Debt, Distribution, Estate, GoneItems,
-    Loans, Money, Person, Rules, Share,
+    distribute, AntiLapse, Asset, Branching, CashRank, Distribution, Estate, GoneItems, Loans,
+    Money, Person, Rules, Share,
 };
 
 const MANY: usize = 100_000;
@@ -65,10 +68,6 @@ fn many_gone_items_and_heirs_at_law() {
     let result = distributed(&estate, &rules);
     assert_eq!(result.gifts.iter().filter(|line| line.is_in_kind).count(), 2);
     assert!(result.remainder.heirs_at_law.iter().all(|line| line.route.is_some()));
-}
-
-fn loan(amount: &str, security: &str) -> Debt {
-    Debt { security: Some(security.into()), ..debt("Bank", "ordinary", amount) }
 }
 
 #[test]
@@ -138,7 +137,7 @@ fn a_worksheet_of_many_heads_who_died_first_and_many_shares_that_drop_out() {
     }
     let mut estate = family_estate(people);
     estate.assets[0].value = money("5000.00");
-    let ahead = Share { advance: money("9000.00"), ..share("", 1, to("1's heir")) };
+    let ahead = advanced("", "1's heir", "9000.00");
     estate.remainder.extend(vec![ahead; MANY]);
 
     let text = Worksheet(&distributed(&estate, &sample::rules())).to_string();

@@ -1,12 +1,11 @@
 //! Reads printed worksheets as an adviser would, for every small case of a kind.
 
-use adviser::sample::{self, alive, asset, cash, dead, money, share, to};
-use adviser::worksheet::Worksheet;
+mod common;
+
+use adviser::sample::{alive, asset, cash, dead, money, share, to};
+use common::{descendants_of, rules, section, worksheet};
 use std::cmp::Reverse;
-use stet_estate::{
-    distribute, AntiLapse, Asset, Branching, Destination, Estate, FailedShares, Money, Person,
-    Rules, Share, Taker,
-};
+use stet_estate::{Asset, Branching, Estate, FailedShares, Money, Person, Rules, Share};
 
 /// A debt, a gift, a share or a total, with the lines that are printed under it.
 struct Entry<'a> {
@@ -16,8 +15,7 @@ struct Entry<'a> {
 
 fn entries_under<'a>(heading: &str, text: &'a str) -> Vec<Entry<'a>> {
     let mut entries: Vec<Entry> = vec![];
-    let lines = text.lines().skip_while(|line| !line.starts_with(heading)).skip(1);
-    for line in lines.take_while(|line| !line.is_empty()) {
+    for line in section(heading, text) {
         match line.strip_prefix("    ") {
             Some(detail) => entries.last_mut().unwrap().details.push(detail),
             None => entries.push(Entry { cents: in_column(line).unwrap(), details: vec![] }),
@@ -56,18 +54,9 @@ fn each_extended<T: Clone>(lists: &[Vec<T>], items: &[T]) -> Vec<Vec<T>> {
     lists.iter().flat_map(|list| items.iter().map(|item| extended(list, item))).collect()
 }
 
-fn rules_with(heirs_at_law: Vec<Share>) -> Rules {
-    Rules {
-        anti_lapse: AntiLapse::Everyone,
-        heirs_at_law,
-        heirs_anti_lapse: AntiLapse::Everyone,
-        ..sample::rules()
-    }
-}
-
 #[test]
 fn the_branches_in_the_column_are_survivors_and_add_up_to_what_is_paid() {
-    let family = Destination::with_defaults(Taker::DescendantsOf("0".into()));
+    let family = descendants_of("0");
 
     for mut people in every_family() {
         if !people[1..].iter().any(|person| person.survived) {
@@ -86,9 +75,10 @@ fn the_branches_in_the_column_are_survivors_and_add_up_to_what_is_paid() {
             let rules = Rules {
                 branching,
                 failed_shares: FailedShares::ToHeirsAtLaw,
-                ..rules_with(vec![share("", 1, family.clone())])
+                heirs_at_law: vec![share("", 1, family.clone())],
+                ..rules()
             };
-            let text = Worksheet(&distribute(&estate, &rules).unwrap()).to_string();
+            let text = worksheet(&estate, &rules);
             for heading in ["Gifts", "Remainder", "Of which to the heirs at law"] {
                 let entry = &entries_under(heading, &text)[0];
                 for branch in &entry.details {
@@ -161,7 +151,7 @@ fn rework(cents: i64, shares: &[Share], failed_shares: FailedShares, heading: &s
 
 #[test]
 fn reworking_the_printed_shares_gives_exactly_what_each_is_paid() {
-    let worksheet = |cents, remainder, rules: Rules| {
+    let worksheet_for = |cents, remainder, rules: Rules| {
         let estate = Estate {
             assets: vec![Asset::with_defaults("savings".into(), Money::from_units(cents))],
             debts: vec![],
@@ -169,19 +159,21 @@ fn reworking_the_printed_shares_gives_exactly_what_each_is_paid() {
             gifts: vec![],
             remainder,
         };
-        Worksheet(&distribute(&estate, &rules).unwrap()).to_string()
+        worksheet(&estate, &rules)
     };
 
     for shares in every_three_shares() {
         for cents in [0, 1, 4, 11] {
             for failed_shares in [FailedShares::ToOtherShares, FailedShares::ToHeirsAtLaw] {
-                let rules = Rules { failed_shares, ..rules_with(vec![share("", 1, to("Sam"))]) };
-                let text = worksheet(cents, shares.clone(), rules);
+                let rules =
+                    Rules { failed_shares, heirs_at_law: vec![share("", 1, to("Sam"))], ..rules() };
+                let text = worksheet_for(cents, shares.clone(), rules);
                 rework(cents, &shares, failed_shares, "Remainder", &text);
             }
 
             if cents > 0 && shares.iter().any(|share| share.destination == to("Sam")) {
-                let text = worksheet(cents, vec![], rules_with(shares.clone()));
+                let rules = Rules { heirs_at_law: shares.clone(), ..rules() };
+                let text = worksheet_for(cents, vec![], rules);
                 rework(cents, &shares, FailedShares::ToOtherShares, "Of which to the heirs", &text);
             }
         }

@@ -1,5 +1,7 @@
-use adviser::sample::{self, asset, cash, debt, item, money, share, to};
-use adviser::worksheet::Worksheet;
+mod common;
+
+use adviser::sample::{self, asset, cash, item, share, to};
+use common::{advanced, estate_of, loan, worksheet};
 use std::ffi::OsStr;
 use std::fs::File;
 use std::io::{self, Write};
@@ -7,7 +9,7 @@ use std::os::fd::OwnedFd;
 use std::os::unix::ffi::OsStrExt;
 use std::os::unix::net::UnixDatagram;
 use std::process::{Command, Output, Stdio};
-use stet_estate::{distribute, CashRank, Debt, Estate, GoneItems, Loans, Money, Rules, Share};
+use stet_estate::{CashRank, Estate, GoneItems, Loans, Money, Rules};
 
 fn adviser(arguments: &[impl AsRef<OsStr>]) -> Output {
     Command::new(env!("CARGO_BIN_EXE_adviser")).args(arguments).output().unwrap()
@@ -45,7 +47,7 @@ fn the_worksheet_names_the_class_of_replacement_cash() {
         [(CashRank::OwnClass, "equipment"), (CashRank::InClass("cash".into()), "cash")]
     {
         let rules = Rules { gone_items: GoneItems::CashInstead(rank), ..sample::rules() };
-        let text = Worksheet(&distribute(&sample::estate(), &rules).unwrap()).to_string();
+        let text = worksheet(&sample::estate(), &rules);
         let lines = format!("is gone, so cash to Priya       1500.00\n    ranked in {class}\n");
         assert!(text.contains(&lines), "{text}");
         assert_eq!(text.matches("ranked in").count(), 1);
@@ -55,7 +57,7 @@ fn the_worksheet_names_the_class_of_replacement_cash() {
 fn mortgaged_flat() -> Estate {
     Estate {
         assets: vec![asset("flat", "300000.00"), asset("savings", "150000.00")],
-        debts: vec![Debt { security: Some("flat".into()), ..debt("Bank", "ordinary", "200000") }],
+        debts: vec![loan("200000", "flat")],
         gifts: vec![item("1", "flat", to("Sam")), cash("2", "20000.00", to("Compiler Fund"))],
         remainder: vec![share("3", 1, to("Ann"))],
         ..sample::estate()
@@ -64,7 +66,7 @@ fn mortgaged_flat() -> Estate {
 
 fn worksheet_for(estate: &Estate, loans: Loans) -> String {
     let rules = Rules { loans, heirs_at_law: vec![], ..sample::rules() };
-    Worksheet(&distribute(estate, &rules).unwrap()).to_string()
+    worksheet(estate, &rules)
 }
 
 #[test]
@@ -92,31 +94,19 @@ fn the_worksheet_names_a_security_that_covers_nothing() {
     assert!(text.contains("secured on flat, with 0.00 covered\n    50000.00 is unpaid"), "{text}");
 }
 
-fn advanced(label: &str, name: &str, advance: &str) -> Share {
-    Share { advance: money(advance), ..share(label, 1, to(name)) }
-}
-
-fn savings_left_to(remainder: Vec<Share>) -> Estate {
-    let assets = vec![asset("savings", "90000.00")];
-    Estate { assets, debts: vec![], gifts: vec![], remainder, ..sample::estate() }
-}
-
 #[test]
 fn the_worksheet_shows_an_advance_under_its_own_share() {
-    let mut estate = savings_left_to(vec![
-        advanced("1", "Ann", "30000.00"),
-        share("2", 1, to("Sam")),
-        share("3", 1, to("Tom")),
-    ]);
-    estate.people.iter_mut().find(|person| person.name == "Tom").unwrap().survived = true;
+    let shares =
+        vec![advanced("1", "Ann", "30000.00"), share("2", 1, to("Sam")), share("3", 1, to("Tom"))];
+    let estate = estate_of("90000.00", shares);
     assert_eq!(worksheet_for(&estate, Loans::PassWithItem), include_str!("advance.txt"));
 }
 
 #[test]
 fn the_worksheet_shows_the_advance_of_an_heir_at_law_but_not_of_a_failed_share() {
-    let estate = savings_left_to(vec![advanced("1", "Tom", "6000.00")]);
+    let estate = estate_of("90000.00", vec![advanced("1", "Pat", "6000.00")]);
     let rules = Rules { heirs_at_law: vec![advanced("Son", "Bob", "4000.00")], ..sample::rules() };
-    let text = Worksheet(&distribute(&estate, &rules).unwrap()).to_string();
+    let text = worksheet(&estate, &rules);
     assert!(text.contains("\n    4000.00 counted as an advance\n    Dee, through Bob"), "{text}");
     assert_eq!(text.matches("advance").count(), 1);
 }
