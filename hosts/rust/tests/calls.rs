@@ -1,3 +1,5 @@
+//! How a case, its answer and a refusal pass between Rust and the library.
+
 use adviser::sample::{self, debt, money, share, to};
 use stet_estate::{distribute, stet, Problem, Share};
 

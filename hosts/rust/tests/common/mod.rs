@@ -1,10 +1,12 @@
-//! Builds the cases that several files of tests use, and reads their worksheets.
+//! What several files of tests use to build a case, read its worksheet or run the caller.
 
 // Each file of tests is its own crate, and uses only some of these.
 #![allow(dead_code)]
 
 use adviser::sample::{self, alive, asset, dead, debt, money, share, to};
 use adviser::worksheet::Worksheet;
+use std::ffi::OsStr;
+use std::process::{Command, Output};
 use stet_estate::{distribute, AntiLapse, Debt, Destination, Estate, Rules, Share, Taker};
 
 /// The estate that the owner's cases start from.
@@ -57,4 +59,14 @@ pub fn worksheet(estate: &Estate, rules: &Rules) -> String {
 pub fn section<'a>(heading: &str, text: &'a str) -> Vec<&'a str> {
     let lines = text.lines().skip_while(|line| !line.starts_with(heading)).skip(1);
     lines.take_while(|line| !line.is_empty()).collect()
+}
+
+pub fn adviser(arguments: &[impl AsRef<OsStr>]) -> Output {
+    Command::new(env!("CARGO_BIN_EXE_adviser")).args(arguments).output().unwrap()
+}
+
+pub fn printed(arguments: &[&str]) -> String {
+    let output = adviser(arguments);
+    assert!(output.status.success());
+    String::from_utf8(output.stdout).unwrap()
 }

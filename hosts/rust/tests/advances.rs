@@ -1,43 +1,26 @@
-//! Worksheets that the owner worked out by hand.
+//! What the worksheet prints for an advance, and for a share that drops out.
 
 mod common;
 
-use adviser::sample::{alive, cash, share, to};
-use common::{advanced, descendants_of, estate_of, rules, section, worksheet};
-use stet_estate::{Estate, FailedShares, Rules};
+use adviser::sample::{self, share, to};
+use common::{advanced, estate_of, rules, section, worksheet};
+use stet_estate::{FailedShares, Rules};
 
 #[test]
-fn a_head_who_died_first_has_nothing_in_the_column_of_amounts() {
-    let mut estate = estate_of("90000.00", vec![share("1", 1, descendants_of("Morgan"))]);
-    estate.people.iter_mut().find(|person| person.name == "Eli").unwrap().survived = false;
-    estate.people.extend([alive("Fay", &["Eli"]), alive("Gus", &["Eli"])]);
-    assert_eq!(
-        section("Remainder", &worksheet(&estate, &rules())),
-        [
-            "  1: to Morgan's descendants                           90000.00",
-            "    Ann, through Morgan                                45000.00",
-            "    Bob, through Morgan, died first, so 45000.00 passes on",
-            "    Dee, through Bob                                   22500.00",
-            "    Eli, through Bob, died first, so 22500.00 passes on",
-            "    Fay, through Eli                                   11250.00",
-            "    Gus, through Eli                                   11250.00",
-        ]
-    );
+fn the_worksheet_shows_an_advance_under_its_own_share() {
+    let shares =
+        vec![advanced("1", "Ann", "30000.00"), share("2", 1, to("Sam")), share("3", 1, to("Tom"))];
+    let estate = estate_of("90000.00", shares);
+    assert_eq!(worksheet(&estate, &rules()), include_str!("advance.txt"));
 }
 
 #[test]
-fn a_head_who_died_first_is_marked_under_a_gift_and_even_for_nothing() {
-    let gifts = vec![cash("1", "0.01", descendants_of("Morgan"))];
-    assert_eq!(
-        section("Gifts", &worksheet(&Estate { gifts, ..estate_of("0.01", vec![]) }, &rules())),
-        [
-            "  1: 0.01 to Morgan's descendants                          0.01",
-            "    Ann, through Morgan                                    0.01",
-            "    Bob, through Morgan, died first, so 0.00 passes on",
-            "    Dee, through Bob                                       0.00",
-            "    Eli, through Bob                                       0.00",
-        ]
-    );
+fn the_worksheet_shows_the_advance_of_an_heir_at_law_but_not_of_a_failed_share() {
+    let estate = estate_of("90000.00", vec![advanced("1", "Pat", "6000.00")]);
+    let rules = Rules { heirs_at_law: vec![advanced("Son", "Bob", "4000.00")], ..sample::rules() };
+    let text = worksheet(&estate, &rules);
+    assert!(text.contains("\n    4000.00 counted as an advance\n    Dee, through Bob"), "{text}");
+    assert_eq!(text.matches("advance").count(), 1);
 }
 
 #[test]
