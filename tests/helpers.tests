@@ -73,6 +73,11 @@ pub fn usual_rules() -> Rules {
   }
 }
 
+// The rules that the owner's cases start from.
+pub fn owners_rules() -> Rules {
+  Rules { ..usual_rules(), anti_lapse: :everyone, heirs_anti_lapse: :everyone }
+}
+
 pub fn morgans_succession(anti_lapse: AntiLapse = :nobody) -> Succession {
   Succession.new(Frozen.of(Family.new(morgans_people())), anti_lapse, :at_children)
 }

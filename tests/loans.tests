@@ -216,3 +216,16 @@ test "the largest loans don't overflow" {
   expect covered(result) == [min(value, owed)] and repaid(result) == [owed]
   expect result.gifts[0].payout.amount + result.gifts[0].taken_on == value
 }
+
+test "an item counts toward the limit on gifts at its net value" {
+  var case = estate_of(0, [share("Ann")])
+  case.assets = [Asset { name: "rack", value: 3 }]
+  case.debts = [loan(2, "rack")]
+  case.gifts = [item("rack", "Sam"), cash(92_233_720_368_547_757.07, "Tom")]
+  result = distribute(case, passing())
+  expect result.gifts[0].is_in_kind
+  expect receipts(result.beneficiaries) == "Sam 1.00, Tom 0.00, Ann 0.00"
+
+  case.gifts[1] = cash(92_233_720_368_547_757.08, "Tom")
+  expect distribute(case, passing()) fails :too_large
+}

@@ -97,3 +97,19 @@ fn an_heir_at_law_can_drop_out_but_a_share_that_fails_cannot() {
         ]
     );
 }
+
+#[test]
+fn the_heirs_at_law_and_their_advances_are_left_out_if_nothing_reaches_them() {
+    let heirs_at_law = vec![advanced("A", "Ann", "1000.00"), share("B", 1, to("Tom"))];
+    let estate = estate_of("90000.00", vec![share("1", 1, to("Sam"))]);
+    let text = worksheet(&estate, &Rules { heirs_at_law, ..rules() });
+    assert!(!text.contains("heirs at law") && !text.contains("advance"), "{text}");
+    assert_eq!(
+        section("Each beneficiary", &text),
+        [
+            "  Sam                                                  90000.00",
+            "  Ann                                                      0.00",
+            "  Tom                                                      0.00",
+        ]
+    );
+}

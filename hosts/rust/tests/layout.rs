@@ -1,9 +1,9 @@
-//! What the worksheet prints for the sample estate, for replacement cash and for loans.
+//! What the worksheet prints for the sample estate, and for each kind of debt and gift.
 
 mod common;
 
 use adviser::sample::{self, asset, cash, item, share, to};
-use common::{loan, printed, worksheet};
+use common::{estate_of, loan, printed, rules, section, worksheet};
 use stet_estate::{CashRank, Estate, GoneItems, Loans, Rules};
 
 #[test]
@@ -24,6 +24,21 @@ fn an_insolvent_estate_shows_what_is_unpaid() {
     let text = printed(&["70000"]);
     assert!(text.contains("4906.29\n    1293.70 is unpaid\n"));
     assert!(!text.contains("handed over in kind"));
+}
+
+#[test]
+fn a_gift_that_lapses_has_one_row_and_no_beneficiary() {
+    let mut estate = estate_of("1000.00", vec![share("Clause 2", 1, to("Ann"))]);
+    estate.gifts.push(cash("Clause 1", "100.00", to("Pat")));
+    let text = worksheet(&estate, &rules());
+    assert_eq!(
+        section("Gifts", &text),
+        ["  Clause 1: 100.00 lapses                                  0.00"]
+    );
+    assert_eq!(
+        section("Each beneficiary", &text),
+        ["  Ann                                                   1000.00"]
+    );
 }
 
 #[test]
