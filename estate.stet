@@ -47,8 +47,7 @@ export fn distribute(estate: Estate, rules: Rules) -> Distribution fails Problem
 
   // **Every cent is accounted for.**
   claim if succeeds {
-    result.estate_value
-        == estate.assets.filter(asset => not asset.is_gone).sum(asset => asset.value)
+    result.estate_value == assets.total_value(estate.assets)
       and result.debts_paid == result.debts.sum(line => line.paid)
       and result.gifts_paid == gifts.total_paid(result.gifts)
       and result.debts_paid + result.gifts_paid + result.remainder.amount == result.estate_value
@@ -70,7 +69,7 @@ export fn distribute(estate: Estate, rules: Rules) -> Distribution fails Problem
     debts.are_covered(result.debts, estate.debts, estate.assets)
       and every line in result.debts { line.paid >= line.covered }
       and every asset in estate.assets {
-        debts.covered_by(asset.name, result.debts) <= if asset.is_gone { 0 } else { asset.value }
+        debts.covered_by(asset.name, result.debts) <= asset.value_in_estate()
       }
   }
 
@@ -333,17 +332,17 @@ spec fn has_mistake(estate: Estate, rules: Rules, law: Law, problem: Problem) ->
     or remainder.have_mistake(estate.remainder, law, problem)
     or remainder.have_mistake(rules.heirs_at_law, law, problem)
     or (problem is :too_large
-      and remainder.have_too_large_advances(value_of(estate), estate.remainder, rules.heirs_at_law))
-}
-
-spec fn value_of(estate: Estate) -> Money {
-  estate.assets.filter(asset => not asset.is_gone).sum(asset => asset.value)
+      and remainder.have_too_large_advances(
+        assets.total_value(estate.assets),
+        estate.remainder,
+        rules.heirs_at_law,
+      ))
 }
 
 // The estate's value, less the debts, the gifts that don't fail and the loans to be cleared. It may
 // be negative.
 spec fn value_left(estate: Estate, rules: Rules, law: Law) -> Money {
-  value_of(estate)
+  assets.total_value(estate.assets)
     - estate.debts.sum(debt => debt.amount)
     - gifts.total_due(estate.gifts, estate.assets, estate.debts, rules.gone_items, law)
     - gifts.total_to_clear(estate.gifts, estate.assets, estate.debts, rules.loans, law)

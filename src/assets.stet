@@ -1,6 +1,6 @@
 // What the estate holds.
 
-import ./money { Amount }
+import ./money { Amount, Money }
 import ./names
 import ./problem { Problem }
 
@@ -17,12 +17,16 @@ pub fn Asset.worth(self) -> Amount {
   if @is_gone { 0 } else { @value }
 }
 
+// What the claims mean by that. It's kept apart from `worth`, so that one slip can't change both.
+pub spec fn Asset.value_in_estate(self) -> Money {
+  if @is_gone { 0 } else { @value }
+}
+
+pub spec fn total_value(assets: [Asset]) -> Money { assets.sum(asset => asset.value_in_estate()) }
+
 pub fn estate_value(assets: [Asset]) -> Amount fails Problem {
   claim never panics
-  claim if succeeds {
-    result == assets.filter(asset => not asset.is_gone).sum(asset => asset.value)
-  }
-
+  claim if succeeds { result == total_value(assets) }
   claim if fails problem { have_mistake(assets, problem) }
   claim if succeeds {
     every problem: Problem { not have_mistake(assets, problem) }
@@ -41,8 +45,7 @@ pub fn estate_value(assets: [Asset]) -> Amount fails Problem {
 pub spec fn have_mistake(assets: [Asset], problem: Problem) -> Bool {
   match problem {
     :asset_listed_twice(name) => names.is_repeated(name, assets.map(asset => asset.name))
-    :too_large =>
-      money.is_too_large(assets.filter(asset => not asset.is_gone).sum(asset => asset.value))
+    :too_large => money.is_too_large(total_value(assets))
     else => false
   }
 }

@@ -1,6 +1,6 @@
 // Pays the estate's creditors.
 
-import ./assets { Asset }
+import ./assets { Asset, total_value }
 import ./money { Amount, Money }
 import ./names
 import ./priority { Demand }
@@ -30,7 +30,7 @@ pub data DebtLine {
 pub fn pay(fund: Amount, debts: [Debt], assets: [Asset], order: [Text]) -> List<DebtLine>
     fails Problem {
   proved require assets.all_distinct(asset => asset.name)
-  proved require assets.sum(asset => most_covered_by(asset)) <= fund
+  proved require total_value(assets) <= fund
   claim never panics
   claim if succeeds { are_settled(result, debts, order) }
   claim if succeeds { are_covered(result, debts, assets) }
@@ -81,7 +81,7 @@ fn covered_parts(debts: [Debt], assets: [Asset]) -> List<Amount> fails Problem {
     }
   }
 
-  claim if succeeds { result.sum() <= assets.sum(asset => most_covered_by(asset)) }
+  claim if succeeds { result.sum() <= total_value(assets) }
   claim if fails problem {
     problem is :unknown_asset(name) and is_unlisted_security(name, debts, assets)
   }
@@ -96,10 +96,10 @@ fn covered_parts(debts: [Debt], assets: [Asset]) -> List<Amount> fails Problem {
       part <= debts[done].amount and is_covered_part(part, debts[done], debts[..done], assets)
     }
 
-    invariant parts.sum() + unused.values().sum() == assets.sum(asset => most_covered_by(asset))
+    invariant parts.sum() + unused.values().sum() == total_value(assets)
     invariant every name: Text { unused.has(name) == assets.any(asset => asset.name == name) }
     invariant every asset in assets {
-      unused[asset.name] == most_covered_by(asset) - loans_on(asset, debts[..at])
+      unused[asset.name] == asset.value_in_estate() - loans_on(asset, debts[..at])
     }
 
     name = debt.security else {
@@ -136,14 +136,10 @@ pub spec fn covered_by(name: Text, lines: [DebtLine]) -> Money {
   lines.sum(line => if line.debt.security == name { line.covered } else { 0 })
 }
 
-pub spec fn most_covered_by(asset: Asset) -> Money {
-  if asset.is_gone { 0 } else { asset.value }
-}
-
 // All that's secured on the asset, up to the most that it can cover.
 pub spec fn loans_on(asset: Asset, debts: [Debt]) -> Money {
   secured = debts.sum(debt => if debt.security == asset.name { debt.amount } else { 0 })
-  min(secured, most_covered_by(asset))
+  min(secured, asset.value_in_estate())
 }
 
 // Whether each debt is covered as far as the earlier ones leave any of its security's value.
@@ -157,7 +153,7 @@ spec fn is_covered_part(part: Amount, debt: Debt, earlier: [Debt], assets: [Asse
   name = debt.security else return part == 0
   any asset in assets {
     asset.name == name
-      and part == min(debt.amount, most_covered_by(asset) - loans_on(asset, earlier))
+      and part == min(debt.amount, asset.value_in_estate() - loans_on(asset, earlier))
   }
 }
 
