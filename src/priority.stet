@@ -1,10 +1,10 @@
-// Shares out a fund that may be too small, by rank. Debts and gifts are both paid this way.
+// Shares out a fund that may be too small, by rank.
 
 import ./money { Amount, Money }
 import ./names
 import ./problem { Problem }
 
-// A debt or a gift. Rank 0 is paid first.
+// A debt's uncovered part, what a gift is due, or a gift's loans to clear. Rank 0 is paid first.
 pub data Demand { rank: Size, amount: Amount }
 
 // A class that's listed twice would have two ranks.

@@ -12,7 +12,7 @@ pub type Problem =
   | unknown_asset(Text)
   | item_given_twice(Text)
   | class_listed_twice(Text)
-  // A debt or a gift has a class that the rules don't put in order.
+  // The class of a debt, a gift or replacement cash isn't one that the rules put in order.
   | unknown_class(Text)
   | person_listed_twice(Text)
   // A parent, a beneficiary or a rule names someone who isn't among the estate's people.

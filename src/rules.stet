@@ -1,4 +1,4 @@
-// The law, as the adviser says it applies to this estate.
+// The rules that the adviser says apply to this estate.
 
 import ./family { Branching }
 import ./remainder { FailedShares, Share }
