@@ -3,7 +3,7 @@
 import ./src/assets { Asset }
 import ./src/debts { Debt, DebtLine }
 import ./src/family { Family, Person }
-import ./src/gifts { Gift, GiftLine }
+import ./src/gifts { Facts, Gift, GiftLine }
 import ./src/kinship
 import ./src/law { Law }
 import ./src/money { Amount, Money }
@@ -44,6 +44,7 @@ pub data Distribution {
 export fn distribute(estate: Estate, rules: Rules) -> Distribution fails Problem {
   spec law = Law { people: estate.people, anti_lapse: rules.anti_lapse, branching: rules.branching }
   spec heirs_law = Law { ..law, anti_lapse: rules.heirs_anti_lapse }
+  spec facts = Facts.of(estate.assets, estate.debts, rules, law)
 
   // **Every cent is accounted for.**
   claim if succeeds {
@@ -98,9 +99,7 @@ export fn distribute(estate: Estate, rules: Rules) -> Distribution fails Problem
   }
 
   // Loans are cleared as the will and the rules say, after every gift and before the remainder.
-  claim if succeeds {
-    gifts.are_cleared(result.gifts, estate.assets, estate.debts, rules.loans, law)
-  }
+  claim if succeeds { gifts.are_cleared(result.gifts, facts) }
 
   claim if succeeds and result.remainder.amount > 0 {
     gifts.are_cleared_in_full(result.gifts, rules.loans)
@@ -122,7 +121,7 @@ export fn distribute(estate: Estate, rules: Rules) -> Distribution fails Problem
 
   // Nor does what's cleared depend on an advance. proved.stet relies on this too.
   claim if succeeds {
-    loans = gifts.loan_demands(estate.gifts, estate.assets, estate.debts, rules.loans, law)
+    loans = facts.loan_demands(estate.gifts)
     fund = gifts.left_for_clearing(result.estate_value - result.debts_paid, result.gifts)
     not money.is_too_large(loans.sum(demand => demand.amount))
       and result.gifts.map(line => line.cleared) == priority.pay(fund, loans)
@@ -151,13 +150,7 @@ export fn distribute(estate: Estate, rules: Rules) -> Distribution fails Problem
     }
   }
 
-  // A gift is due at its net value unless it fails, and is never redirected from a survivor.
-  claim if succeeds {
-    every line in result.gifts {
-      gifts.is_valued_by(estate.assets, estate.debts, line.gift.subject, line.outcome, line.due)
-    }
-  }
-
+  // A gift is never redirected from a survivor.
   claim if succeeds {
     every line in result.gifts {
       if line.gift.destination.to is :person(name) and kinship.is_survivor(estate.people, name) {
@@ -166,9 +159,9 @@ export fn distribute(estate: Estate, rules: Rules) -> Distribution fails Problem
     }
   }
 
-  // Each gift stands or fails as the will and the rules say.
+  // Each gift stands or fails as the will and the rules say, and is then due at its net value.
   claim if succeeds {
-    every line in result.gifts { line.is_decided_by(estate.assets, rules.gone_items, law) }
+    every line in result.gifts { line.is_decided_by(facts) }
   }
 
   // A gift never lapses while anyone that the will names for it can take.
@@ -219,8 +212,8 @@ export fn distribute(estate: Estate, rules: Rules) -> Distribution fails Problem
   }
 
   // **A sound case is accepted,** if nothing is left over or somebody can take it.
-  spec is_sound = every problem: Problem { not has_mistake(estate, rules, law, problem) }
-  spec left_over = value_left(estate, rules, law)
+  spec is_sound = every problem: Problem { not has_mistake(estate, rules, facts, problem) }
+  spec left_over = value_left(estate, facts)
 
   claim if is_sound and (left_over <= 0 or has_heir(estate, rules, law, heirs_law)) { succeeds }
 
@@ -231,7 +224,7 @@ export fn distribute(estate: Estate, rules: Rules) -> Distribution fails Problem
         unclaimed, left_over, estate.remainder, rules.failed_shares, rules.heirs_at_law, law,
         heirs_law,
       )
-      else => has_mistake(estate, rules, law, problem)
+      else => has_mistake(estate, rules, facts, problem)
     }
   }
 
@@ -322,15 +315,15 @@ spec fn Distribution.share_lines(self) -> [ShareLine] {
 }
 
 // Whether `problem` is true of the case. Having no heir doesn't count as a mistake.
-spec fn has_mistake(estate: Estate, rules: Rules, law: Law, problem: Problem) -> Bool {
+spec fn has_mistake(estate: Estate, rules: Rules, facts: Facts, problem: Problem) -> Bool {
   assets.have_mistake(estate.assets, problem)
     or family.have_mistake(estate.people, problem)
     or rules.anti_lapse.has_mistake(estate.people, problem)
     or rules.heirs_anti_lapse.has_mistake(estate.people, problem)
     or debts.have_mistake(estate.debts, estate.assets, rules.debt_order, problem)
-    or gifts.have_mistake(estate.gifts, estate.assets, estate.debts, rules, law, problem)
-    or remainder.have_mistake(estate.remainder, law, problem)
-    or remainder.have_mistake(rules.heirs_at_law, law, problem)
+    or gifts.have_mistake(estate.gifts, rules.gift_order, facts, problem)
+    or remainder.have_mistake(estate.remainder, facts.law, problem)
+    or remainder.have_mistake(rules.heirs_at_law, facts.law, problem)
     or (problem is :too_large
       and remainder.have_too_large_advances(
         assets.total_value(estate.assets),
@@ -341,11 +334,11 @@ spec fn has_mistake(estate: Estate, rules: Rules, law: Law, problem: Problem) ->
 
 // The estate's value, less the debts, the gifts that don't fail and the loans to be cleared. It may
 // be negative.
-spec fn value_left(estate: Estate, rules: Rules, law: Law) -> Money {
+spec fn value_left(estate: Estate, facts: Facts) -> Money {
   assets.total_value(estate.assets)
     - estate.debts.sum(debt => debt.amount)
-    - gifts.total_due(estate.gifts, estate.assets, estate.debts, rules.gone_items, law)
-    - gifts.total_to_clear(estate.gifts, estate.assets, estate.debts, rules.loans, law)
+    - facts.total_due(estate.gifts)
+    - facts.total_to_clear(estate.gifts)
 }
 
 // Whether the will disposes of the whole remainder, or an heir at law can take the rest.

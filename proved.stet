@@ -1,8 +1,7 @@
 // Claims that compare two calls. Nothing runs these functions.
 
 import ./estate { Estate, distribute }
-import ./src/gifts { Gift, demands_of, have_same_outcome }
-import ./src/law { Law }
+import ./src/gifts { Gift, demands_of }
 import ./src/remainder { Share, ShareLine }
 import ./src/rules { Loans, Rules }
 import ./src/succession { AntiLapse }
@@ -26,12 +25,7 @@ pub fn heirs_rule_picks_nobody_in_will(
 
   before = distribute(estate, rules)
   after = distribute(estate, Rules { ..rules, heirs_anti_lapse: other })
-  spec law = Law { people: estate.people, anti_lapse: rules.anti_lapse, branching: rules.branching }
-  prove every at, line in before.gifts { line.outcome == after.gifts[at].outcome } by {
-    // Both calls decide each gift by the will's own law.
-    have_same_outcome(line, after.gifts[at], estate.assets, rules.gone_items, law)
-  }
-
+  prove every at, line in before.gifts { line.outcome == after.gifts[at].outcome }
   proof_only(
     have_same_routes(before.remainder.shares, after.remainder.shares)
       and before.gifts.map(line => line.outcome) == after.gifts.map(line => line.outcome)
@@ -56,11 +50,7 @@ pub fn clearing_cuts_no_debt_or_gift(
 
   before = distribute(estate, rules)
   after = distribute(Estate { ..estate, gifts }, Rules { ..rules, loans })
-  spec law = Law { people: estate.people, anti_lapse: rules.anti_lapse, branching: rules.branching }
-  prove every at, line in before.gifts { line.outcome == after.gifts[at].outcome } by {
-    have_same_outcome(line, after.gifts[at], estate.assets, rules.gone_items, law)
-  }
-
+  prove every at, line in before.gifts { line.outcome == after.gifts[at].outcome }
   prove every at, line in before.gifts { line.due == after.gifts[at].due }
   prove every at, line in before.gifts { line.ranked_in == after.gifts[at].ranked_in }
   prove demands_of(before.gifts, rules.gift_order) == demands_of(after.gifts, rules.gift_order)
@@ -87,11 +77,7 @@ pub fn advances_change_no_debt_gift_or_taker(
   after = distribute(Estate { ..estate, remainder: shares }, Rules { ..rules, heirs_at_law })
   prove before.debts == after.debts
   prove before.estate_value == after.estate_value and before.debts_paid == after.debts_paid
-  spec law = Law { people: estate.people, anti_lapse: rules.anti_lapse, branching: rules.branching }
-  prove every at, line in before.gifts { line.outcome == after.gifts[at].outcome } by {
-    have_same_outcome(line, after.gifts[at], estate.assets, rules.gone_items, law)
-  }
-
+  prove every at, line in before.gifts { line.outcome == after.gifts[at].outcome }
   prove every at, line in before.gifts { line.due == after.gifts[at].due }
   prove every at, line in before.gifts { line.ranked_in == after.gifts[at].ranked_in }
   prove demands_of(before.gifts, rules.gift_order) == demands_of(after.gifts, rules.gift_order)

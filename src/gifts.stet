@@ -66,6 +66,19 @@ pub data GiftLine {
 // A gift, before it's reduced. Only an item that stands has loans.
 data Entitlement { outcome: Outcome, due: Amount, loans: Amount = 0 }
 
+// What the claims need to know in order to say what any gift comes to.
+pub spec data Facts {
+  assets: List<Asset>,
+  debts: List<Debt>,
+  gone_items: GoneItems,
+  loans: Loans,
+  law: Law,
+}
+
+pub spec fn Facts.of(assets: [Asset], debts: [Debt], rules: Rules, law: Law) -> Facts {
+  Facts { assets, debts, gone_items: rules.gone_items, loans: rules.loans, law }
+}
+
 // Returns a line for each gift, paying them out of `fund`.
 pub fn pay(
   fund: Amount,
@@ -75,10 +88,10 @@ pub fn pay(
   rules: Rules,
   succession: Succession,
 ) -> List<GiftLine> fails Problem {
-  spec debts = debt_lines.map(line => line.debt)
+  spec facts = Facts.of(assets, debt_lines.map(line => line.debt), rules, succession.law)
 
   proved require assets.all_distinct(asset => asset.name)
-  proved require add_up_to_loans(debt_lines, debts, assets)
+  proved require add_up_to_loans(debt_lines, facts.debts, assets)
   proved require not money.is_too_large(debt_lines.sum(line => line.covered))
   claim never panics
   claim if succeeds { are_settled(result, gifts, rules) }
@@ -88,18 +101,16 @@ pub fn pay(
       and are_reduced_to(result, priority.pay(fund, ranked))
   }
 
-  claim if succeeds {
-    are_cleared(result, assets, debts, rules.loans, succession.law)
-  }
+  claim if succeeds { are_cleared(result, facts) }
 
   claim if succeeds {
-    loans = loan_demands(gifts, assets, debts, rules.loans, succession.law)
+    loans = facts.loan_demands(gifts)
     not money.is_too_large(loans.sum(demand => demand.amount))
       and result.map(line => line.cleared) == priority.pay(left_for_clearing(fund, result), loans)
   }
 
   claim if succeeds {
-    loans = total_to_clear(gifts, assets, debts, rules.loans, succession.law)
+    loans = facts.total_to_clear(gifts)
     total_paid(result) == min(fund, result.sum(line => line.due) + loans)
   }
 
@@ -113,12 +124,6 @@ pub fn pay(
 
   claim if succeeds {
     every line in result {
-      is_valued_by(assets, debts, line.gift.subject, line.outcome, line.due)
-    }
-  }
-
-  claim if succeeds {
-    every line in result {
       if line.gift.destination.to is :person(name) and succession.family.survivors.has(name) {
         line.is_kept_for(name)
       }
@@ -126,7 +131,7 @@ pub fn pay(
   }
 
   claim if succeeds {
-    every line in result { line.is_decided_by(assets, rules.gone_items, succession.law) }
+    every line in result { line.is_decided_by(facts) }
   }
 
   claim if succeeds {
@@ -135,26 +140,18 @@ pub fn pay(
     }
   }
 
-  claim if succeeds {
-    result.sum(line => line.due)
-      == total_due(gifts, assets, debts, rules.gone_items, succession.law)
-  }
+  claim if succeeds { result.sum(line => line.due) == facts.total_due(gifts) }
 
-  claim if fails problem {
-    have_mistake(gifts, assets, debts, rules, succession.law, problem)
-  }
+  claim if fails problem { have_mistake(gifts, rules.gift_order, facts, problem) }
 
   claim if succeeds {
-    every problem: Problem {
-      not have_mistake(gifts, assets, debts, rules, succession.law, problem)
-    }
+    every problem: Problem { not have_mistake(gifts, rules.gift_order, facts, problem) }
   }
 
   priority.check_order(rules.gift_order)
   check_items_given_once(gifts)
-  entitlements = assess_all(gifts, assets, debt_lines, rules.gone_items, succession)
-  prove entitlements.map(entitlement => entitlement.due).sum()
-    == total_due(gifts, assets, debts, rules.gone_items, succession.law)
+  entitlements = assess_all(gifts, assets, debt_lines, rules, succession)
+  prove entitlements.map(entitlement => entitlement.due).sum() == facts.total_due(gifts)
 
   // This refuses amounts whose sum would overflow in `priority.pay`.
   _ = money.total(entitlements.map(entitlement => entitlement.due))
@@ -176,12 +173,9 @@ pub fn pay(
   prove every at, gift in gifts { to_clear[at].amount <= covered_by_item(gift, debt_lines) }
   prove to_clear.sum(demand => demand.amount)
     <= gifts.sum(gift => covered_by_item(gift, debt_lines))
-  prove every at, gift in gifts {
-    to_clear[at].amount == to_clear_for(gift, assets, debts, rules.loans, succession.law)
-  }
+  prove every at, gift in gifts { to_clear[at].amount == facts.to_clear_for(gift) }
 
-  prove to_clear.sum(demand => demand.amount)
-    == total_to_clear(gifts, assets, debts, rules.loans, succession.law)
+  prove to_clear.sum(demand => demand.amount) == facts.total_to_clear(gifts)
 
   // Clearing gets only what every gift's due leaves, so it never reduces one.
   cleared = priority.pay(fund - payments.sum(), to_clear)
@@ -213,7 +207,7 @@ pub fn pay(
   prove lines.sum(line => line.due) == demands.sum(demand => demand.amount)
   prove demands_of(lines, rules.gift_order) == demands
   prove left_for_clearing(fund, lines) == fund - payments.sum()
-  prove loan_demands(gifts, assets, debts, rules.loans, succession.law) == to_clear
+  prove facts.loan_demands(gifts) == to_clear
   prove lines.map(line => line.cleared) == cleared
   lines
 }
@@ -278,17 +272,8 @@ pub spec fn are_reduced_to(lines: [GiftLine], payments: [Amount]) -> Bool {
     and every at, line in lines { line.due - line.reduction == payments[at] }
 }
 
-pub spec fn loan_demands(
-  gifts: [Gift],
-  assets: [Asset],
-  debts: [Debt],
-  rule: Loans,
-  law: Law,
-) -> [Demand] {
-  gifts.map(gift => Demand {
-    rank: 0,
-    amount: Amount.of(to_clear_for(gift, assets, debts, rule, law)) else 0,
-  })
+pub spec fn Facts.loan_demands(self, gifts: [Gift]) -> [Demand] {
+  gifts.map(gift => Demand { rank: 0, amount: Amount.of(@to_clear_for(gift)) else 0 })
 }
 
 pub spec fn left_for_clearing(fund: Amount, lines: [GiftLine]) -> Amount {
@@ -306,28 +291,19 @@ spec fn GiftLine.is_ranked_by(self, gone_items: GoneItems) -> Bool {
 
 // Whether the loans of an item in kind are all cleared or taken on, and no others are. Those that
 // are to be cleared share in proportion, and get nothing while any gift is reduced.
-pub spec fn are_cleared(
-  lines: [GiftLine],
-  assets: [Asset],
-  debts: [Debt],
-  rule: Loans,
-  law: Law,
-) -> Bool {
+pub spec fn are_cleared(lines: [GiftLine], facts: Facts) -> Bool {
   every line in lines {
-    line.cleared + line.taken_on
-      == if line.is_in_kind { loans_for(line.gift, assets, debts, law) } else { 0 }
+    line.cleared + line.taken_on == if line.is_in_kind { facts.loans_for(line.gift) } else { 0 }
   }
-    and every line in lines {
-      line.cleared <= to_clear_for(line.gift, assets, debts, rule, law)
-    }
+    and every line in lines { line.cleared <= facts.to_clear_for(line.gift) }
     and (lines.all(line => line.reduction == 0) or lines.all(line => line.cleared == 0))
     and every line in lines {
       every other in lines {
         money.is_no_better_paid(
           line.cleared,
-          to_clear_for(line.gift, assets, debts, rule, law),
+          facts.to_clear_for(line.gift),
           other.cleared,
-          to_clear_for(other.gift, assets, debts, rule, law),
+          facts.to_clear_for(other.gift),
         )
       }
     }
@@ -343,62 +319,28 @@ spec fn Gift.is_to_be_cleared(self, rule: Loans) -> Bool {
   @loans == :estate_clears or (@loans is none and rule is :estate_clears)
 }
 
-// Whether `due` is the gift's net value, or nothing if it failed, and `outcome` says that its item
-// is gone only if it is.
-pub spec fn is_valued_by(
-  assets: [Asset],
-  debts: [Debt],
-  subject: Subject,
-  outcome: Outcome,
-  due: Amount,
-) -> Bool {
-  match subject {
-    :cash(amount) => is_worth(amount, false, outcome, due)
-    :item(name) => any asset in assets {
-      asset.name == name
-        and is_worth(asset.value - loans_on(asset, debts), asset.is_gone, outcome, due)
-    }
-  }
-}
-
-spec fn is_worth(value: Money, is_gone: Bool, outcome: Outcome, due: Amount) -> Bool {
-  match outcome {
-    :stands(_) => due == value and not is_gone
-    :cash_for_item(_) => due == value and is_gone
-    :item_gone => due == 0 and is_gone
-    :lapsed => due == 0
-  }
-}
-
-// Whether the gift has the outcome that the will and the rules give it, and is handed over in kind
-// just when it's an item that stands and isn't reduced.
-pub spec fn GiftLine.is_decided_by(self, assets: [Asset], gone_items: GoneItems, law: Law) -> Bool {
-  is_outcome_of(@outcome, @gift, assets, gone_items, law)
+// Whether the gift has the outcome and the due that the will and the rules give it, and is handed
+// over in kind just when it's an item that stands and isn't reduced.
+pub spec fn GiftLine.is_decided_by(self, facts: Facts) -> Bool {
+  @outcome == facts.outcome_for(@gift)
+    and @due == facts.due_for(@gift)
     and @is_in_kind == (@gift.subject is :item(_) and @outcome is :stands(_) and @reduction == 0)
 }
 
-spec fn is_outcome_of(
-  outcome: Outcome,
-  gift: Gift,
-  assets: [Asset],
-  gone_items: GoneItems,
-  law: Law,
-) -> Bool {
-  route = law.route(gift.destination)
-  match gift.subject {
-    :cash(_) => outcome == outcome_for(false, gone_items, route)
-    :item(name) => any asset in assets {
-      asset.name == name and outcome == outcome_for(asset.is_gone, gone_items, route)
-    }
-  }
+// The asset that the gift is of. It's none for cash, and for an item that isn't listed.
+spec fn Facts.item_for(self, gift: Gift) -> Asset? {
+  :item(name) = gift.subject else return none
+  at = try @assets.find_where(asset => asset.name == name)
+  @assets[at]
 }
 
-spec fn outcome_for(is_gone: Bool, gone_items: GoneItems, route: Route?) -> Outcome {
-  match (is_gone, gone_items, route) {
+spec fn Facts.outcome_for(self, gift: Gift) -> Outcome {
+  is_gone = @item_for(gift) is some(item) and item.is_gone
+  match (is_gone, @gone_items, @law.route(gift.destination)) {
     (true, :gift_fails, _) => :item_gone
     (_, _, none) => :lapsed
-    (true, :cash_instead(_), some(found)) => :cash_for_item(found)
-    (false, _, some(found)) => :stands(found)
+    (true, :cash_instead(_), some(route)) => :cash_for_item(route)
+    (false, _, some(route)) => :stands(route)
   }
 }
 
@@ -408,32 +350,26 @@ pub spec fn GiftLine.is_kept_for(self, name: Text) -> Bool {
 }
 
 // Whether `problem` is true of the gifts or of their order.
-pub spec fn have_mistake(
-  gifts: [Gift],
-  assets: [Asset],
-  debts: [Debt],
-  rules: Rules,
-  law: Law,
-  problem: Problem,
-) -> Bool {
+pub spec fn have_mistake(gifts: [Gift], order: [Text], facts: Facts, problem: Problem) -> Bool {
   match problem {
-    :class_listed_twice(class) => names.is_repeated(class, rules.gift_order)
-    :unknown_class(class) => not rules.gift_order.has(class)
-      and (rules.gone_items == :cash_instead(:in_class(class))
+    :class_listed_twice(class) => names.is_repeated(class, order)
+    :unknown_class(class) => not order.has(class)
+      and (facts.gone_items == :cash_instead(:in_class(class))
         or any gift in gifts { gift.class == class })
     :item_given_twice(name) => is_given_twice(name, gifts)
     :unknown_asset(_) | :unknown_person(_) => any gift in gifts {
-      gift.has_unknown_name(assets, law, problem)
+      gift.has_unknown_name(facts, problem)
     }
-    :too_large => money.is_too_large(total_due(gifts, assets, debts, rules.gone_items, law))
+    :too_large => money.is_too_large(facts.total_due(gifts))
     else => false
   }
 }
 
-spec fn Gift.has_unknown_name(self, assets: [Asset], law: Law, problem: Problem) -> Bool {
+spec fn Gift.has_unknown_name(self, facts: Facts, problem: Problem) -> Bool {
   match problem {
-    :unknown_asset(name) => @subject == :item(name) and every asset in assets { asset.name != name }
-    else => @destination.has_mistake(law.people, problem)
+    :unknown_asset(name) => @subject == :item(name)
+      and every asset in facts.assets { asset.name != name }
+    else => @destination.has_mistake(facts.law.people, problem)
   }
 }
 
@@ -441,55 +377,30 @@ spec fn is_given_twice(name: Text, gifts: [Gift]) -> Bool {
   gifts.count(gift => gift.subject == :item(name)) > 1
 }
 
-// The net value of the gifts that don't fail.
-pub spec fn total_due(
-  gifts: [Gift],
-  assets: [Asset],
-  debts: [Debt],
-  gone_items: GoneItems,
-  law: Law,
-) -> Money {
-  gifts.sum(gift => due_for(gift, assets, debts, gone_items, law))
+// The gift's net value, or nothing if it fails.
+spec fn Facts.due_for(self, gift: Gift) -> Money {
+  if @outcome_for(gift) is :item_gone | :lapsed { return 0 }
+  if gift.subject is :cash(amount) { return amount }
+  item = @item_for(gift) else return 0
+  item.value - loans_on(item, @debts)
 }
 
-spec fn due_for(
-  gift: Gift,
-  assets: [Asset],
-  debts: [Debt],
-  gone_items: GoneItems,
-  law: Law,
-) -> Money {
-  if law.route(gift.destination) is none { return 0 }
-  match gift.subject {
-    :cash(amount) => amount
-    :item(name) => {
-      at = assets.find_where(asset => asset.name == name) else return 0
-      if assets[at].is_gone and gone_items is :gift_fails { return 0 }
-      assets[at].value - loans_on(assets[at], debts)
-    }
-  }
+pub spec fn Facts.total_due(self, gifts: [Gift]) -> Money { gifts.sum(gift => @due_for(gift)) }
+
+// The loans on the gift's item, or nothing if nobody takes it.
+spec fn Facts.loans_for(self, gift: Gift) -> Money {
+  if @law.route(gift.destination) is none { return 0 }
+  item = @item_for(gift) else return 0
+  loans_on(item, @debts)
 }
 
 // The loans that the estate clears if it has enough.
-pub spec fn total_to_clear(
-  gifts: [Gift],
-  assets: [Asset],
-  debts: [Debt],
-  rule: Loans,
-  law: Law,
-) -> Money {
-  gifts.sum(gift => to_clear_for(gift, assets, debts, rule, law))
+spec fn Facts.to_clear_for(self, gift: Gift) -> Money {
+  if gift.is_to_be_cleared(@loans) { @loans_for(gift) } else { 0 }
 }
 
-spec fn to_clear_for(gift: Gift, assets: [Asset], debts: [Debt], rule: Loans, law: Law) -> Money {
-  if gift.is_to_be_cleared(rule) { loans_for(gift, assets, debts, law) } else { 0 }
-}
-
-spec fn loans_for(gift: Gift, assets: [Asset], debts: [Debt], law: Law) -> Money {
-  if law.route(gift.destination) is none { return 0 }
-  :item(name) = gift.subject else return 0
-  at = assets.find_where(asset => asset.name == name) else return 0
-  loans_on(assets[at], debts)
+pub spec fn Facts.total_to_clear(self, gifts: [Gift]) -> Money {
+  gifts.sum(gift => @to_clear_for(gift))
 }
 
 fn check_items_given_once(gifts: [Gift]) fails Problem {
@@ -514,13 +425,13 @@ fn assess_all(
   gifts: [Gift],
   assets: [Asset],
   debt_lines: [DebtLine],
-  gone_items: GoneItems,
+  rules: Rules,
   succession: Succession,
 ) -> List<Entitlement> fails Problem {
-  spec debts = debt_lines.map(line => line.debt)
+  spec facts = Facts.of(assets, debt_lines.map(line => line.debt), rules, succession.law)
 
   proved require assets.all_distinct(asset => asset.name)
-  proved require add_up_to_loans(debt_lines, debts, assets)
+  proved require add_up_to_loans(debt_lines, facts.debts, assets)
   proved require not money.is_too_large(debt_lines.sum(line => line.covered))
   claim if succeeds {
     every entitlement in result {
@@ -530,18 +441,17 @@ fn assess_all(
 
   claim never panics
   claim if succeeds {
-    result.size == gifts.size and every at, entitlement in result {
-      entitlement.is_for(gifts[at], assets, debts, gone_items, succession.law)
-    }
+    result.size == gifts.size
+      and every at, entitlement in result { entitlement.is_for(gifts[at], facts) }
   }
 
   claim if fails problem {
-    any gift in gifts { gift.has_unknown_name(assets, succession.law, problem) }
+    any gift in gifts { gift.has_unknown_name(facts, problem) }
   }
 
   claim if succeeds {
     every gift in gifts {
-      every problem: Problem { not gift.has_unknown_name(assets, succession.law, problem) }
+      every problem: Problem { not gift.has_unknown_name(facts, problem) }
     }
   }
 
@@ -551,38 +461,39 @@ fn assess_all(
   loans_by_name = loans_by_asset(debt_lines)
   var entitlements = List<Entitlement>()
   for at, gift in gifts {
-    invariant entitlements.size == at and every done, entitlement in entitlements {
-      entitlement.is_for(gifts[done], assets, debts, gone_items, succession.law)
-    }
+    invariant entitlements.size == at
+      and every done, entitlement in entitlements { entitlement.is_for(gifts[done], facts) }
 
     invariant every done in entitlements {
       if done.outcome.route() is some(route) { succession.can_hand_to(route.taker) }
     }
 
     invariant every done in gifts[..at] {
-      every problem: Problem { not done.has_unknown_name(assets, succession.law, problem) }
+      every problem: Problem { not done.has_unknown_name(facts, problem) }
     }
 
-    entitlement = assess(gift, assets_by_name, loans_by_name, gone_items, succession)
-    prove entitlement.is_for(gift, assets, debts, gone_items, succession.law)
+    entitlement =
+      assess(gift, assets_by_name, loans_by_name, rules.gone_items, succession, proof_only(facts))
+    prove entitlement.is_for(gift, facts)
     entitlements.push(entitlement)
   }
 
   entitlements
 }
 
-spec fn Entitlement.is_for(
-  self,
-  gift: Gift,
-  assets: [Asset],
-  debts: [Debt],
-  gone_items: GoneItems,
-  law: Law,
-) -> Bool {
-  is_valued_by(assets, debts, gift.subject, @outcome, @due)
-    and is_outcome_of(@outcome, gift, assets, gone_items, law)
-    and @due == due_for(gift, assets, debts, gone_items, law)
-    and @loans == loans_for(gift, assets, debts, law)
+spec fn Entitlement.is_for(self, gift: Gift, facts: Facts) -> Bool {
+  @outcome == facts.outcome_for(gift)
+    and @due == facts.due_for(gift)
+    and @loans == facts.loans_for(gift)
+}
+
+// Whether the maps give each asset, and its loans, by its name.
+spec fn Facts.are_indexed_by(self, assets: Map<Text, Asset>, loans: Map<Text, Amount>) -> Bool {
+  @assets.all_distinct(asset => asset.name)
+    and every name, asset in assets { asset.name == name and @assets.has(asset) }
+    and every asset in @assets {
+      assets.has(asset.name) and (loans.get(asset.name) else 0) == loans_on(asset, @debts)
+    }
 }
 
 fn assess(
@@ -591,46 +502,19 @@ fn assess(
   loans_by_name: Map<Text, Amount>,
   gone_items: GoneItems,
   succession: Succession,
+  facts: ProofOnly<Facts>,
 ) -> Entitlement fails Problem {
-  proved require every name, asset in assets { (loans_by_name.get(name) else 0) <= asset.value }
+  proved require facts.are_indexed_by(assets, loans_by_name)
+  proved require facts.gone_items == gone_items and identical(facts.law, succession.law)
+  claim never panics
+  claim if succeeds { result.is_for(gift, facts) }
+  claim if succeeds and result.outcome.route() is some(route) {
+    succession.can_hand_to(route.taker)
+  }
+
+  claim if fails problem { gift.has_unknown_name(facts, problem) }
   claim if succeeds {
-    match gift.subject {
-      :cash(amount) => is_worth(amount, false, result.outcome, result.due)
-      :item(name) => assets.get(name) is some(asset)
-        and is_worth(
-          asset.value - (loans_by_name.get(name) else 0),
-          asset.is_gone,
-          result.outcome,
-          result.due,
-        )
-    }
-  }
-
-  claim if succeeds {
-    is_gone = gift.subject is :item(name) and assets[name].is_gone
-    result.outcome == outcome_for(is_gone, gone_items, succession.law.route(gift.destination))
-  }
-
-  claim if succeeds and result.outcome is :item_gone | :lapsed { result.due == 0 }
-  claim if succeeds
-      and gift.destination.to is :person(name)
-      and succession.family.survivors.has(name) {
-    match result.outcome {
-      :stands(route) | :cash_for_item(route) => route.taker == gift.destination.to
-      :item_gone => true
-      :lapsed => false
-    }
-  }
-
-  claim if fails problem {
-    gift.destination.has_mistake(succession.law.people, problem)
-      or (problem is :unknown_asset(name) and gift.subject == :item(name) and not assets.has(name))
-  }
-
-  claim if succeeds {
-    every problem: Problem {
-      not gift.destination.has_mistake(succession.law.people, problem)
-    }
+    every problem: Problem { not gift.has_unknown_name(facts, problem) }
   }
 
   (value, loans, is_gone) = match gift.subject {

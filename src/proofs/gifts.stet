@@ -31,17 +31,3 @@ proof fn one_more_loan(gifts: [Gift], lines: [DebtLine], next: DebtLine) {
 
   if not gifts.is_empty() { one_more_loan(gifts[..gifts.size - 1], lines, next) }
 }
-
-// A gift's subject and destination settle its outcome.
-pub proof fn have_same_outcome(
-  line: GiftLine,
-  other: GiftLine,
-  assets: [Asset],
-  gone_items: GoneItems,
-  law: Law,
-) {
-  require assets.all_distinct(asset => asset.name)
-  require line.gift.subject == other.gift.subject, line.gift.destination == other.gift.destination
-  require line.is_decided_by(assets, gone_items, law), other.is_decided_by(assets, gone_items, law)
-  claim line.outcome == other.outcome
-}
