@@ -2,6 +2,21 @@
 
 part of gifts
 
+spec fn Entitlement.is_for(self, gift: Gift, facts: Facts) -> Bool {
+  @outcome == facts.outcome_for(gift)
+    and @due == facts.due_for(gift)
+    and @loans == facts.loans_for(gift)
+}
+
+// Whether the maps give each asset, and its loans, by its name.
+spec fn Facts.are_indexed_by(self, assets: Map<Text, Asset>, loans: Map<Text, Amount>) -> Bool {
+  @assets.all_distinct(asset => asset.name)
+    and every name, asset in assets { asset.name == name and @assets.has(asset) }
+    and every asset in @assets {
+      assets.has(asset.name) and (loans.get(asset.name) else 0) == loans_on(asset, @debts)
+    }
+}
+
 spec fn covered_by_item(gift: Gift, lines: [DebtLine]) -> Money {
   if gift.subject is :item(name) { covered_by(name, lines) } else { 0 }
 }
