@@ -1,6 +1,6 @@
 // Works out what each gift pays. The steps of that are in gifts/, and so are the spec functions.
 
-part gifts/valuing, gifts/reducing, gifts/clearing, gifts/specs, proofs/gifts
+part gifts/valuing, gifts/ranking, gifts/clearing, gifts/specs, proofs/gifts
 
 import ./assets { Asset }
 import ./debts { Debt, DebtLine, add_up_to_loans, covered_by, loans_by_asset, loans_on }
@@ -71,14 +71,44 @@ pub fn pay(
   proved require add_up_to_loans(debt_lines, facts.debts, assets)
   proved require not money.is_too_large(debt_lines.sum(line => line.covered))
   claim never panics
-  claim if succeeds { are_settled(result, gifts, rules) }
+
+  // Each gift is valued, reduced, cleared and handed over as the will and the rules say.
   claim if succeeds {
-    ranked = demands_of(result, rules.gift_order)
-    not money.is_too_large(ranked.sum(demand => demand.amount))
-      and are_reduced_to(result, priority.pay(fund, ranked))
+    every line in result { line.is_decided_by(facts) }
   }
 
+  claim if succeeds { are_settled(result, gifts, rules) }
   claim if succeeds { are_cleared(result, facts) }
+
+  claim if succeeds {
+    every line in result {
+      line.payout.adds_up()
+        and line.payout.is_only_for(succession.family.survivors)
+        and succession.law.is_paid_along(line.outcome.route(), line.payout)
+    }
+  }
+
+  // Some of the fund is left only once every gift is paid and cleared in full.
+  claim if succeeds {
+    total_paid(result) == min(fund, facts.total_due(gifts) + facts.total_to_clear(gifts))
+  }
+
+  claim if succeeds and total_paid(result) < fund {
+    result.all(line => line.reduction == 0) and are_cleared_in_full(result, rules.loans)
+  }
+
+  // It fails just when the gifts have a mistake.
+  claim if fails problem { have_mistake(gifts, rules.gift_order, facts, problem) }
+  claim if succeeds {
+    every problem: Problem { not have_mistake(gifts, rules.gift_order, facts, problem) }
+  }
+
+  // Only proved.stet needs these two, which say what the odd cents depend on.
+  claim if succeeds {
+    dues = demands_of(result, rules.gift_order)
+    not money.is_too_large(dues.sum(demand => demand.amount))
+      and are_reduced_to(result, priority.pay(fund, dues))
+  }
 
   claim if succeeds {
     loans = facts.loan_demands(gifts)
@@ -86,106 +116,26 @@ pub fn pay(
       and result.map(line => line.cleared) == priority.pay(left_for_clearing(fund, result), loans)
   }
 
-  claim if succeeds {
-    loans = facts.total_to_clear(gifts)
-    total_paid(result) == min(fund, result.sum(line => line.due) + loans)
-  }
-
-  claim if succeeds and total_paid(result) < fund { are_cleared_in_full(result, rules.loans) }
-  claim if succeeds and total_paid(result) < fund { result.all(line => line.reduction == 0) }
-  claim if succeeds {
-    every line in result {
-      line.payout.adds_up() and line.payout.is_only_for(succession.family.survivors)
-    }
-  }
-
-  claim if succeeds {
-    every line in result {
-      if line.gift.destination.to is :person(name) and succession.family.survivors.has(name) {
-        line.is_kept_for(name)
-      }
-    }
-  }
-
-  claim if succeeds {
-    every line in result { line.is_decided_by(facts) }
-  }
-
-  claim if succeeds {
-    every line in result {
-      succession.law.is_paid_along(line.outcome.route(), line.payout)
-    }
-  }
-
-  claim if succeeds { result.sum(line => line.due) == facts.total_due(gifts) }
-
-  claim if fails problem { have_mistake(gifts, rules.gift_order, facts, problem) }
-
-  claim if succeeds {
-    every problem: Problem { not have_mistake(gifts, rules.gift_order, facts, problem) }
-  }
-
   priority.check_order(rules.gift_order)
-  check_items_given_once(gifts)
   entitlements = assess_all(gifts, assets, debt_lines, rules, succession)
-  prove entitlements.map(entitlement => entitlement.due).sum() == facts.total_due(gifts)
-
-  // This refuses amounts whose sum would overflow in `priority.pay`.
-  _ = money.total(entitlements.map(entitlement => entitlement.due))
-
-  // Every class is checked, even one that nothing ends up ranking in.
-  own_ranks = gifts.map(gift => priority.rank_of(gift.class, rules.gift_order))
-  cash_rank = replacement_rank(rules)
-  ranks = List.filled_by(gifts.size, at => match (entitlements[at].outcome, cash_rank) {
-    (:cash_for_item(_), some(rank)) => rank
-    else => own_ranks[at]
-  })
-
-  demands =
-    List.filled_by(gifts.size, at => Demand { rank: ranks[at], amount: entitlements[at].due })
-  payments = priority.pay(fund, demands)
-
-  to_clear = loans_to_clear(gifts, entitlements, rules.loans)
-  proof loans_count_once(gifts, debt_lines)
-  prove every at, gift in gifts { to_clear[at].amount <= covered_by_item(gift, debt_lines) }
-  prove to_clear.sum(demand => demand.amount)
-    <= gifts.sum(gift => covered_by_item(gift, debt_lines))
-  prove every at, gift in gifts { to_clear[at].amount == facts.to_clear_for(gift) }
-
-  prove to_clear.sum(demand => demand.amount) == facts.total_to_clear(gifts)
+  dues = rank_all(gifts, entitlements, rules)
+  prove dues.sum(demand => demand.amount) == facts.total_due(gifts)
+  payments = priority.pay(fund, dues)
 
   // Clearing gets only what every gift's due leaves, so it never reduces one.
-  cleared = priority.pay(fund - payments.sum(), to_clear)
-  prove if payments.sum() < fund {
-    every at, paid in payments { paid == demands[at].amount }
-  }
-
-  prove if payments.sum() == fund {
-    every part in cleared { part == 0 }
-  }
-
-  prove if payments.sum() + cleared.sum() < fund {
-    every at, part in cleared { part == to_clear[at].amount }
-  }
+  loans = loans_to_clear(gifts, entitlements, rules.loans, proof_only(facts))
+  cleared = priority.pay(fund - payments.sum(), loans)
 
   lines = List.filled_by(gifts.size, at => {
-    line_for(
-      gifts[at],
-      entitlements[at],
-      rules.gift_order[ranks[at]],
-      payments[at],
-      cleared[at],
-      succession,
-    )
+    ranked_in = rules.gift_order[dues[at].rank]
+    line_for(gifts[at], entitlements[at], ranked_in, payments[at], cleared[at], succession)
   })
 
-  prove every at, line in lines { line.payout.amount == payments[at] + cleared[at] }
-  prove total_paid(lines) == payments.sum() + cleared.sum()
-  prove lines.sum(line => line.due) == demands.sum(demand => demand.amount)
-  prove demands_of(lines, rules.gift_order) == demands
-  prove left_for_clearing(fund, lines) == fund - payments.sum()
-  prove facts.loan_demands(gifts) == to_clear
-  prove lines.map(line => line.cleared) == cleared
+  proof {
+    clearing_comes_last(fund, dues, payments, loans, cleared)
+    lines_add_up(lines, dues, payments, cleared, rules.gift_order)
+  }
+
   lines
 }
 

@@ -1,14 +1,20 @@
-// Pays off the loans on items that are given, where the will or the rules say to.
+// Finds the loans that the will or the rules have the estate pay off.
 
 part of gifts
 
 // Returns the loans that the estate is to clear for each gift. They all rank equally.
-fn loans_to_clear(gifts: [Gift], entitlements: [Entitlement], rule: Loans) -> List<Demand> {
-  proved require entitlements.size == gifts.size
+fn loans_to_clear(
+  gifts: [Gift],
+  entitlements: [Entitlement],
+  rule: Loans,
+  facts: ProofOnly<Facts>,
+) -> List<Demand> {
+  proved require are_for(entitlements, gifts, facts) and facts.loans == rule
   claim never panics
-  claim result.size == gifts.size and every at, demand in result {
-    demand.rank == 0
-      and demand.amount == if gifts[at].is_to_be_cleared(rule) { entitlements[at].loans } else { 0 }
+  claim result == facts.loan_demands(gifts)
+  claim result.sum(demand => demand.amount) == facts.total_to_clear(gifts)
+  claim every at, demand in result {
+    demand.rank == 0 and demand.amount == facts.to_clear_for(gifts[at])
   }
 
   List.filled_by(gifts.size, at => {

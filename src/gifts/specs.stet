@@ -95,7 +95,9 @@ pub spec fn are_settled(lines: [GiftLine], gifts: [Gift], rules: Rules) -> Bool 
     and every at, line in lines {
       line.gift == gifts[at] and line.paid_of_due() + line.reduction == line.due
     }
-    and every line in lines { line.is_ranked_by(rules.gone_items) }
+    and every line in lines {
+      line.ranked_in == class_for(line.gift, line.outcome, rules.gone_items)
+    }
     and every line in lines {
       every other in lines {
         if line.reduction > 0
@@ -115,10 +117,10 @@ pub spec fn are_settled(lines: [GiftLine], gifts: [Gift], rules: Rules) -> Bool 
 
 spec fn GiftLine.paid_of_due(self) -> Money { @payout.amount - @cleared }
 
-spec fn GiftLine.is_ranked_by(self, gone_items: GoneItems) -> Bool {
-  match (@outcome, gone_items) {
-    (:cash_for_item(_), :cash_instead(:in_class(class))) => @ranked_in == class
-    else => @ranked_in == @gift.class
+spec fn class_for(gift: Gift, outcome: Outcome, gone_items: GoneItems) -> Text {
+  match (outcome, gone_items) {
+    (:cash_for_item(_), :cash_instead(:in_class(class))) => class
+    else => gift.class
   }
 }
 
@@ -176,9 +178,7 @@ pub spec fn left_for_clearing(fund: Amount, lines: [GiftLine]) -> Amount {
 pub spec fn have_mistake(gifts: [Gift], order: [Text], facts: Facts, problem: Problem) -> Bool {
   match problem {
     :class_listed_twice(class) => names.is_repeated(class, order)
-    :unknown_class(class) => not order.has(class)
-      and (facts.gone_items == :cash_instead(:in_class(class))
-        or any gift in gifts { gift.class == class })
+    :unknown_class(class) => is_unknown_class(class, gifts, order, facts.gone_items)
     :item_given_twice(name) => is_given_twice(name, gifts)
     :unknown_asset(_) | :unknown_person(_) => any gift in gifts {
       gift.has_unknown_name(facts, problem)
@@ -186,6 +186,11 @@ pub spec fn have_mistake(gifts: [Gift], order: [Text], facts: Facts, problem: Pr
     :too_large => money.is_too_large(facts.total_due(gifts))
     else => false
   }
+}
+
+spec fn is_unknown_class(class: Text, gifts: [Gift], order: [Text], gone_items: GoneItems) -> Bool {
+  not order.has(class)
+    and (gone_items == :cash_instead(:in_class(class)) or any gift in gifts { gift.class == class })
 }
 
 spec fn Gift.has_unknown_name(self, facts: Facts, problem: Problem) -> Bool {
