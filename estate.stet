@@ -45,8 +45,14 @@ export fn distribute(estate: Estate, rules: Rules) -> Distribution fails Problem
   spec law = Law { people: estate.people, anti_lapse: rules.anti_lapse, branching: rules.branching }
   spec heirs_law = Law { ..law, anti_lapse: rules.heirs_anti_lapse }
   spec facts = Facts.of(estate.assets, estate.debts, rules, law)
+  spec is_sound = every problem: Problem { not has_mistake(estate, rules, facts, problem) }
+  spec left_over = value_left(estate, facts)
 
-  // **Every cent is accounted for.**
+  // ---- The rules that must always hold, as NOTES.md numbers them ----
+  // Rules 9 and 12, and the rest of 11, compare two calls and are in proved.stet. Rule 13 is about
+  // the printed worksheet, and is only tested.
+
+  // **1. Every cent is accounted for.**
   claim if succeeds {
     result.estate_value == assets.total_value(estate.assets)
       and result.debts_paid == result.debts.sum(line => line.paid)
@@ -60,27 +66,13 @@ export fn distribute(estate: Estate, rules: Rules) -> Distribution fails Problem
     payout.is_pool_of(result.beneficiaries, result.payouts().flat_map(paid => paid.portions))
   }
 
-  // **Creditors come first.**
+  // **2. Creditors come first.**
   claim if succeeds and result.debts.any(line => line.unpaid > 0) {
     every beneficiary in result.beneficiaries { beneficiary.amount == 0 }
   }
 
-  // **A lender keeps its security.**
-  claim if succeeds {
-    debts.are_covered(result.debts, estate.debts, estate.assets)
-      and every line in result.debts { line.paid >= line.covered }
-      and every asset in estate.assets {
-        debts.covered_by(asset.name, result.debts) <= asset.value_in_estate()
-      }
-  }
-
-  // **A protected gift is cut last,** and **equals lose equally.**
-  claim if succeeds {
-    debts.are_settled(result.debts, estate.debts, rules.debt_order)
-  }
-
+  // **3. A protected gift is cut last.** The first of these is also rule 6, for gifts.
   claim if succeeds { gifts.are_settled(result.gifts, estate.gifts, rules) }
-
   claim if succeeds and result.gifts.any(line => line.reduction > 0) {
     result.remainder.amount == 0
   }
@@ -98,70 +90,29 @@ export fn distribute(estate: Estate, rules: Rules) -> Distribution fails Problem
     }
   }
 
-  // Loans are cleared as the will and the rules say, after every gift and before the remainder.
-  claim if succeeds { gifts.are_cleared(result.gifts, facts) }
-
-  claim if succeeds and result.remainder.amount > 0 {
-    gifts.are_cleared_in_full(result.gifts, rules.loans)
-  }
-
-  // Neither the debts paid nor the reductions depend on clearing. proved.stet relies on these.
-  claim if succeeds {
-    debts.pay(result.estate_value, estate.debts, estate.assets, rules.debt_order) == result.debts
-  }
-
-  claim if succeeds {
-    demands = gifts.demands_of(result.gifts, rules.gift_order)
-    not money.is_too_large(demands.sum(demand => demand.amount))
-      and gifts.are_reduced_to(
-        result.gifts,
-        priority.pay(result.estate_value - result.debts_paid, demands),
-      )
-  }
-
-  // Nor does what's cleared depend on an advance. proved.stet relies on this too.
-  claim if succeeds {
-    loans = facts.loan_demands(estate.gifts)
-    fund = gifts.left_for_clearing(result.estate_value - result.debts_paid, result.gifts)
-    not money.is_too_large(loans.sum(demand => demand.amount))
-      and result.gifts.map(line => line.cleared) == priority.pay(fund, loans)
-  }
-
-  // No gift of an item pays more than the item's value, even counting the loans that pass with it.
-  claim if succeeds {
-    every line in result.gifts {
-      every asset in estate.assets {
-        if line.gift.subject == :item(asset.name) {
-          line.payout.amount + line.taken_on <= asset.value
-        }
-      }
-    }
-  }
-
-  // **A family's share stays whole.**
+  // **4. A family's share stays whole.**
   claim if succeeds {
     every paid in result.payouts() { paid.adds_up() }
   }
 
-  // **Nothing goes to someone who died first.**
+  // **5. Nothing goes to someone who died first.** The type `Amount` rules out a negative amount.
   claim if succeeds {
     every beneficiary in result.beneficiaries {
       kinship.is_survivor(estate.people, beneficiary.name)
     }
   }
 
-  // A gift is never redirected from a survivor.
+  // **6. Equals lose equally.** This is for debts, and also pays their classes in order.
   claim if succeeds {
-    every line in result.gifts {
-      if line.gift.destination.to is :person(name) and kinship.is_survivor(estate.people, name) {
-        line.is_kept_for(name)
-      }
-    }
+    debts.are_settled(result.debts, estate.debts, rules.debt_order)
   }
 
-  // Each gift stands or fails as the will and the rules say, and is then due at its net value.
+  // **7. Nothing goes to a stranger.**
   claim if succeeds {
-    every line in result.gifts { line.is_decided_by(facts) }
+    every line in result.gifts { law.has_no_stranger(line.gift.destination, line.payout) }
+      and every line in result.share_lines() {
+        law.has_no_stranger(line.share.destination, line.payout)
+      }
   }
 
   // A gift never lapses while anyone that the will names for it can take.
@@ -173,12 +124,79 @@ export fn distribute(estate: Estate, rules: Rules) -> Distribution fails Problem
     }
   }
 
-  // Each share of the remainder has the taker and the part that the will and the rules give it,
-  // less its advance.
+  // **8. A sound case is accepted,** if nothing is left over or somebody can take it.
+  claim if is_sound and (left_over <= 0 or has_heir(estate, rules, law, heirs_law)) { succeeds }
+
+  // A case with a mistake is refused, and a refusal says something that's true of the case.
+  claim if succeeds { is_sound }
+  claim if fails problem {
+    match problem {
+      :no_heir(unclaimed) => remainder.can_go_unclaimed(
+        unclaimed, left_over, estate.remainder, rules.failed_shares, rules.heirs_at_law, law,
+        heirs_law,
+      )
+      else => has_mistake(estate, rules, facts, problem)
+    }
+  }
+
+  // **10. A lender keeps its security.**
+  claim if succeeds {
+    debts.are_covered(result.debts, estate.debts, estate.assets)
+      and every line in result.debts { line.paid >= line.covered }
+      and every asset in estate.assets {
+        debts.covered_by(asset.name, result.debts) <= asset.value_in_estate()
+      }
+  }
+
+  // **11. Clearing costs only the remainder.** No gift of an item pays more than the item's value,
+  // even counting the loans that pass with it.
+  claim if succeeds {
+    every line in result.gifts {
+      every asset in estate.assets {
+        if line.gift.subject == :item(asset.name) {
+          line.payout.amount + line.taken_on <= asset.value
+        }
+      }
+    }
+  }
+
+  // **14. The shares can be reworked,** to within a cent. Each has the taker and the part that the
+  // will and the rules give it, less its advance.
   claim if succeeds {
     result.remainder.is_divided_by(
       estate.remainder, rules.failed_shares, rules.heirs_at_law, law, heirs_law,
     )
+  }
+
+  // ---- The rest of the working ----
+
+  // Each gift stands or fails as the will and the rules say, and is then due at its net value.
+  claim if succeeds {
+    every line in result.gifts { line.is_decided_by(facts) }
+  }
+
+  // Loans are cleared as the will and the rules say, after every gift and before the remainder.
+  claim if succeeds { gifts.are_cleared(result.gifts, facts) }
+  claim if succeeds and result.remainder.amount > 0 {
+    gifts.are_cleared_in_full(result.gifts, rules.loans)
+  }
+
+  // Each payout goes where its route says, and a family's is worked down branch by branch.
+  claim if succeeds {
+    every line in result.gifts { law.is_paid_along(line.outcome.route(), line.payout) }
+      and every line in result.share_lines() { law.is_paid_along(line.route, line.payout) }
+  }
+
+  // ---- Harms that must never happen ----
+  // These overlap the exact claims above, and would catch a slip in how those are specified.
+
+  // A gift is never redirected from a survivor.
+  claim if succeeds {
+    every line in result.gifts {
+      if line.gift.destination.to is :person(name) and kinship.is_survivor(estate.people, name) {
+        line.is_kept_for(name)
+      }
+    }
   }
 
   // A share whose first choice can take gets at least the will's fraction, to within a cent,
@@ -197,43 +215,35 @@ export fn distribute(estate: Estate, rules: Rules) -> Distribution fails Problem
       and remainder.favor_nobody(result.remainder.heirs_at_law)
   }
 
-  // Each payout goes where its route says, and a family's is worked down branch by branch.
+  // ---- Only for proved.stet ----
+  // These state no rule. They say what each amount depends on, so that two calls can be compared.
+
+  // Neither the debts paid nor the reductions depend on clearing.
   claim if succeeds {
-    every line in result.gifts { law.is_paid_along(line.outcome.route(), line.payout) }
-      and every line in result.share_lines() { law.is_paid_along(line.route, line.payout) }
+    debts.pay(result.estate_value, estate.debts, estate.assets, rules.debt_order) == result.debts
   }
 
-  // **Nothing goes to a stranger.**
   claim if succeeds {
-    every line in result.gifts { law.has_no_stranger(line.gift.destination, line.payout) }
-      and every line in result.share_lines() {
-        law.has_no_stranger(line.share.destination, line.payout)
-      }
-  }
-
-  // **A sound case is accepted,** if nothing is left over or somebody can take it.
-  spec is_sound = every problem: Problem { not has_mistake(estate, rules, facts, problem) }
-  spec left_over = value_left(estate, facts)
-
-  claim if is_sound and (left_over <= 0 or has_heir(estate, rules, law, heirs_law)) { succeeds }
-
-  // A refusal says something that's true of the case.
-  claim if fails problem {
-    match problem {
-      :no_heir(unclaimed) => remainder.can_go_unclaimed(
-        unclaimed, left_over, estate.remainder, rules.failed_shares, rules.heirs_at_law, law,
-        heirs_law,
+    demands = gifts.demands_of(result.gifts, rules.gift_order)
+    not money.is_too_large(demands.sum(demand => demand.amount))
+      and gifts.are_reduced_to(
+        result.gifts,
+        priority.pay(result.estate_value - result.debts_paid, demands),
       )
-      else => has_mistake(estate, rules, facts, problem)
-    }
   }
 
-  // A case with a mistake is refused.
-  claim if succeeds { is_sound }
-  claim if succeeds { estate.assets.all_distinct(asset => asset.name) }
+  // Nor does what's cleared depend on an advance.
+  claim if succeeds {
+    loans = facts.loan_demands(estate.gifts)
+    fund = gifts.left_for_clearing(result.estate_value - result.debts_paid, result.gifts)
+    not money.is_too_large(loans.sum(demand => demand.amount))
+      and result.gifts.map(line => line.cleared) == priority.pay(fund, loans)
+  }
 
-  // Those claims are about calls that return, so this rules out a panic. The exceptions are inside
-  // the searches that `graph` makes of the family tree, and in the checks of what it finds.
+  // ---- Panics ----
+
+  // The claims above are about calls that return, so this rules out a panic. The exceptions are
+  // inside the searches that `graph` makes of the family tree, and in the checks of what it finds.
   claim never panics except [
     family.count_generations,
     family.living_lines,

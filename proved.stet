@@ -1,4 +1,4 @@
-// Claims that compare two calls. Nothing runs these functions.
+// Claims that compare two calls, numbered as in NOTES.md. Nothing runs these functions.
 
 import ./estate { Estate, distribute }
 import ./src/gifts { Gift, demands_of }
@@ -6,7 +6,7 @@ import ./src/remainder { Share, ShareLine }
 import ./src/rules { Loans, Rules }
 import ./src/succession { AntiLapse }
 
-// **Each anti-lapse rule keeps to its own side.** Changing the will's redirects no heir at law.
+// **9. Each anti-lapse rule keeps to its own side.** Changing the will's redirects no heir at law.
 pub fn wills_rule_picks_no_heir(estate: Estate, rules: Rules, other: AntiLapse) -> ProofOnly<Bool> {
   claim if succeeds { result }
 
@@ -36,8 +36,8 @@ spec fn have_same_routes(lines: [ShareLine], others: [ShareLine]) -> Bool {
   lines.map(line => line.route) == others.map(line => line.route)
 }
 
-// **Clearing costs only the remainder.** Change what the rules and any of the gifts say of loans,
-// and each creditor is paid the same, and each gift is reduced by the same.
+// **11. Clearing costs only the remainder.** Change what the rules and any of the gifts say of
+// loans, and each creditor is paid the same, and each gift is reduced by the same.
 pub fn clearing_cuts_no_debt_or_gift(
   estate: Estate,
   rules: Rules,
@@ -61,8 +61,8 @@ pub fn clearing_cuts_no_debt_or_gift(
   )
 }
 
-// **An advance only moves money between shares.** Change any of the advances, and each creditor and
-// each gift is paid the same, the remainder is the same, and each share has the same taker.
+// **12. An advance only moves money between shares.** Change any of the advances, and each creditor
+// and each gift is paid the same, the remainder is the same, and each share has the same taker.
 pub fn advances_change_no_debt_gift_or_taker(
   estate: Estate,
   rules: Rules,

@@ -34,6 +34,7 @@ pub fn pay(fund: Amount, debts: [Debt], assets: [Asset], order: [Text]) -> List<
   claim never panics
   claim if succeeds { are_settled(result, debts, order) }
   claim if succeeds { are_covered(result, debts, assets) }
+  claim if succeeds { result.all(line => line.paid >= line.covered) }
   claim if succeeds { add_up_to_loans(result, debts, assets) }
   claim if succeeds {
     result.sum(line => line.paid) == min(fund, debts.sum(debt => debt.amount))
@@ -170,14 +171,13 @@ proof fn parts_add_up(lines: [DebtLine], debts: [Debt], assets: [Asset], asset: 
   if count > 0 { parts_add_up(lines, debts, assets, asset, count - 1) }
 }
 
-// Whether there's a line for each debt, and its covered part is paid. Beyond those parts, a class
-// is paid nothing while an earlier one is short, and the debts of one class are paid in proportion.
+// Whether there's a line for each debt. Beyond the covered parts, a class is paid nothing while an
+// earlier one is short, and the debts of one class are paid in proportion.
 pub spec fn are_settled(lines: [DebtLine], debts: [Debt], order: [Text]) -> Bool {
   lines.size == debts.size
     and every at, line in lines {
       line.debt == debts[at] and line.paid + line.unpaid == line.debt.amount
     }
-    and every line in lines { line.paid >= line.covered }
     and every line in lines {
       every other in lines {
         if line.unpaid > 0 and priority.outranks(line.debt.class, other.debt.class, order) {

@@ -105,15 +105,10 @@ pub fn Succession.new(
 // Returns none if nobody can take. The will's own choices all come before anti-lapse.
 pub fn Succession.route(self, destination: Destination) -> Route? fails Problem {
   claim never panics
-  claim if succeeds and result is some(route) { @can_hand_to(route.taker) }
   claim if succeeds { result == @law.route(destination) }
-  claim if succeeds and result is some(route) { @law.can_take(route.taker) }
 
-  // A first choice who can take is never passed over.
-  claim if succeeds and @law.can_take(destination.to) {
-    result == Route { taker: destination.to, basis: :first_choice }
-  }
-
+  // Callers need this in order to call `hand_over`.
+  claim if succeeds and result is some(route) { @can_hand_to(route.taker) }
   claim if fails problem { destination.has_mistake(@law.people, problem) }
   claim if succeeds {
     every problem: Problem { not destination.has_mistake(@law.people, problem) }

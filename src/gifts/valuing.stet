@@ -88,6 +88,8 @@ fn assess(
   proved require facts.gone_items == gone_items and identical(facts.law, succession.law)
   claim never panics
   claim if succeeds { result.is_for(gift, facts) }
+
+  // `line_for` needs this in order to hand the gift over.
   claim if succeeds and result.outcome.route() is some(route) {
     succession.can_hand_to(route.taker)
   }
