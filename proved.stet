@@ -1,7 +1,7 @@
 // Claims that compare two calls, numbered as in NOTES.md. Nothing runs these functions.
 
 import ./estate { Estate, distribute }
-import ./src/gifts { Gift, demands_of }
+import ./src/gifts { Gift, GiftLine, demands_of }
 import ./src/remainder { Share, ShareLine }
 import ./src/rules { Loans, Rules }
 import ./src/succession { AntiLapse }
@@ -25,7 +25,6 @@ pub fn heirs_rule_picks_nobody_in_will(
 
   before = distribute(estate, rules)
   after = distribute(estate, Rules { ..rules, heirs_anti_lapse: other })
-  prove every at, line in before.gifts { line.outcome == after.gifts[at].outcome }
   proof_only(
     have_same_routes(before.remainder.shares, after.remainder.shares)
       and before.gifts.map(line => line.outcome) == after.gifts.map(line => line.outcome)
@@ -50,11 +49,7 @@ pub fn clearing_cuts_no_debt_or_gift(
 
   before = distribute(estate, rules)
   after = distribute(Estate { ..estate, gifts }, Rules { ..rules, loans })
-  prove every at, line in before.gifts { line.outcome == after.gifts[at].outcome }
-  prove every at, line in before.gifts { line.due == after.gifts[at].due }
-  prove every at, line in before.gifts { line.ranked_in == after.gifts[at].ranked_in }
-  prove demands_of(before.gifts, rules.gift_order) == demands_of(after.gifts, rules.gift_order)
-  prove every at, line in before.gifts { line.reduction == after.gifts[at].reduction }
+  proof demand_the_same(before.gifts, after.gifts, rules.gift_order)
   proof_only(
     before.debts == after.debts
       and before.gifts.map(line => line.reduction) == after.gifts.map(line => line.reduction)
@@ -77,11 +72,7 @@ pub fn advances_change_no_debt_gift_or_taker(
   after = distribute(Estate { ..estate, remainder: shares }, Rules { ..rules, heirs_at_law })
   prove before.debts == after.debts
   prove before.estate_value == after.estate_value and before.debts_paid == after.debts_paid
-  prove every at, line in before.gifts { line.outcome == after.gifts[at].outcome }
-  prove every at, line in before.gifts { line.due == after.gifts[at].due }
-  prove every at, line in before.gifts { line.ranked_in == after.gifts[at].ranked_in }
-  prove demands_of(before.gifts, rules.gift_order) == demands_of(after.gifts, rules.gift_order)
-  prove every at, line in before.gifts { line.reduction == after.gifts[at].reduction }
+  proof demand_the_same(before.gifts, after.gifts, rules.gift_order)
   prove before.gifts.sum(line => line.due) == after.gifts.sum(line => line.due)
   prove before.gifts.map(line => line.cleared) == after.gifts.map(line => line.cleared)
   prove every at, line in before.gifts { line.cleared == after.gifts[at].cleared }
@@ -100,4 +91,14 @@ pub fn advances_change_no_debt_gift_or_taker(
 spec fn differ_only_in_advances(shares: [Share], others: [Share]) -> Bool {
   shares.size == others.size
     and every at, share in shares { share == Share { ..others[at], advance: share.advance } }
+}
+
+// Gifts with the same dues, in the same classes, make the same demands. So they're reduced alike.
+proof fn demand_the_same(lines: [GiftLine], others: [GiftLine], order: [Text]) {
+  require lines.size == others.size
+  require every at, line in lines {
+    line.due == others[at].due and line.ranked_in == others[at].ranked_in
+  }
+
+  claim demands_of(lines, order) == demands_of(others, order)
 }
