@@ -7,11 +7,11 @@ import ./money { Amount, Money }
 // What a share brings to a division.
 pub data Stake { weight: Int, advance: Amount } where weight >= 0
 
-const dropped_out = Stake { weight: 0, advance: 0 }
+// A stake that takes no part in a division. It doesn't say why, so it's no sign of dropping out.
+pub const no_stake = Stake { weight: 0, advance: 0 }
 
-// What each stake is paid, and the stakes that this was worked out from. One that dropped out has
-// no weight or advance among those.
-pub data Division { payments: List<Amount>, sharing: List<Stake> }
+// What each stake is paid, and whether it dropped out.
+pub data Division { payments: List<Amount>, dropped_out: List<Bool> }
 
 // Pays each stake its part of `amount` and all the advances, less its own advance. Nobody pays
 // anything back, so a stake whose part is too small for that drops out.
@@ -19,22 +19,28 @@ pub fn split(amount: Amount, stakes: [Stake]) -> Division {
   proved require can_split(amount, stakes)
   claim never panics
   claim result.payments.size == stakes.size and result.payments.sum() == amount
-  claim are_parts(result.payments, amount, result.sharing)
-  claim result.sharing == stakes
-    or (has_overdrawn(amount, stakes) and result.sharing == still_sharing(amount, stakes))
+  claim are_parts(result.payments, amount, still_sharing(stakes, result.dropped_out))
+  claim drop_out_rightly(result.dropped_out, amount, stakes)
   claim are_fair(result.payments, amount, stakes)
 
-  if split_among_all(amount, stakes) is some(payments) {
-    proof parts_are_fair(payments, amount, stakes, stakes)
-    return Division { payments, sharing: stakes }
+  // A failed share's stake has no advance, so this shows that it never drops out.
+  claim every at, stake in stakes {
+    if result.dropped_out[at] { stake.advance > 0 }
   }
 
-  sharing = drop_overdrawn(amount, stakes)
+  if split_among_all(amount, stakes) is some(payments) {
+    dropped_out = List.filled(stakes.size, false)
+    prove still_sharing(stakes, dropped_out) == stakes
+    proof parts_are_fair(payments, amount, stakes, stakes)
+    return Division { payments, dropped_out }
+  }
+
+  (dropped_out, sharing) = drop_overdrawn(amount, stakes)
   payments = split_among_all(amount, sharing) else panic("the overdrawn stakes have dropped out")
 
   // This is fair to the stakes that dropped out too, as they're already ahead of the rest.
   proof parts_are_fair(payments, amount, stakes, sharing)
-  Division { payments, sharing }
+  Division { payments, dropped_out }
 }
 
 pub spec fn total_weight(stakes: [Stake]) -> Int { stakes.sum(stake => stake.weight) }
@@ -88,18 +94,30 @@ spec fn Stake.is_overdrawn(self, amount: Amount, stakes: [Stake]) -> Bool {
   @advance.units * total_weight(stakes) > (amount + total_advanced(stakes)).units * @weight
 }
 
-pub spec fn has_overdrawn(amount: Amount, stakes: [Stake]) -> Bool {
+spec fn has_overdrawn(amount: Amount, stakes: [Stake]) -> Bool {
   any stake in stakes { stake.is_overdrawn(amount, stakes) }
 }
 
-// A stake drops out just if `amount` is too little to bring the others level with it, weight for
-// weight.
-pub spec fn still_sharing(amount: Amount, stakes: [Stake]) -> [Stake] {
-  stakes.map(stake => if stake.lead_over(stakes) > amount.units * stake.weight {
-    Stake { weight: 0, advance: 0 }
-  } else {
-    stake
+// Whether no stake drops out, or else one is overdrawn and just those that are too far ahead do.
+pub spec fn drop_out_rightly(dropped_out: [Bool], amount: Amount, stakes: [Stake]) -> Bool {
+  dropped_out.size == stakes.size
+    and (not dropped_out.has(true)
+      or (has_overdrawn(amount, stakes) and every at, stake in stakes {
+        dropped_out[at] == stake.is_too_far_ahead(amount, stakes)
+      }))
+}
+
+// The stakes that a division goes by. One that dropped out has no weight or advance among them.
+// This spells that out, so that a slip in `no_stake` can't change what's claimed.
+pub spec fn still_sharing(stakes: [Stake], dropped_out: [Bool]) -> [Stake] {
+  range_list(0, stakes.size).map(at => {
+    if dropped_out.get(at) == true { Stake { weight: 0, advance: 0 } } else { stakes[at] }
   })
+}
+
+// Whether `amount` is too little to bring the others level with it, weight for weight.
+spec fn Stake.is_too_far_ahead(self, amount: Amount, stakes: [Stake]) -> Bool {
+  @lead_over(stakes) > amount.units * @weight
 }
 
 // The cents that would bring every stake up to this one's level, times its weight.
@@ -124,14 +142,20 @@ fn split_among_all(amount: Amount, stakes: [Stake]) -> List<Amount>? {
   List.filled_by(stakes.size, at => Amount(parts[at] - stakes[at].advance))
 }
 
-// Drops each stake whose advance is more than its part, until the parts stop shrinking. This goes
-// by exact parts, which settle in a few dozen passes at most. Rounded ones could take a pass a
-// stake.
-fn drop_overdrawn(amount: Amount, stakes: [Stake]) -> List<Stake> {
+// Drops each stake whose advance is more than its part, until the parts stop shrinking. Returns
+// which dropped out, and the stakes that are left to divide by. This goes by exact parts, which
+// settle in a few dozen passes at most. Rounded ones could take a pass a stake.
+fn drop_overdrawn(amount: Amount, stakes: [Stake]) -> (List<Bool>, List<Stake>) {
   proved require can_split(amount, stakes)
   claim never panics
-  claim result == still_sharing(amount, stakes) and result == after_pass(amount, stakes, result)
-  claim can_split(amount, result) and not has_overdrawn(amount, result)
+  claim result.0.size == stakes.size and every at, stake in stakes {
+    result.0[at] == stake.is_too_far_ahead(amount, stakes)
+      and (stake.advance > 0 or not result.0[at])
+  }
+
+  claim result.1 == still_sharing(stakes, result.0)
+    and result.1 == after_pass(amount, stakes, result.1)
+  claim can_split(amount, result.1) and not has_overdrawn(amount, result.1)
 
   var sharing = copy stakes
   loop {
@@ -139,16 +163,18 @@ fn drop_overdrawn(amount: Amount, stakes: [Stake]) -> List<Stake> {
 
     pool = pool_of(amount, sharing)
     all_weights = sharing.sum(stake => i128(stake.weight))
-    next = stakes.map(stake => {
+    overdrawn = stakes.map(stake => {
       part = i128(pool.units) * stake.weight / all_weights
-      if stake.advance.units > part { dropped_out } else { stake }
+      stake.advance.units > part
     })
 
+    next = List.filled_by(stakes.size, at => if overdrawn[at] { no_stake } else { stakes[at] })
+    prove every at, stake in stakes { overdrawn[at] == stake.is_overdrawn(amount, sharing) }
     prove next == after_pass(amount, stakes, sharing)
     proof one_stake_stays(amount, stakes, sharing)
     if next == sharing {
       proof passes_end_level(amount, stakes, sharing)
-      return sharing
+      return (overdrawn, sharing)
     }
 
     sharing = next

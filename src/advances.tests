@@ -19,6 +19,11 @@ test "one stake that drops out can take another with it" {
   expect equally(10, [100, 30, 4, 0]) == [0, 0, 3, 7]
 }
 
+test "a stake that takes no part hasn't dropped out" {
+  stakes = [Stake { weight: 1, advance: 60 }, no_stake, Stake { weight: 1, advance: 0 }]
+  expect split(30, stakes) == Division { payments: [0, 0, 30], dropped_out: [true, false, false] }
+}
+
 test "nobody drops out if an odd cent makes up the advance" {
   stakes = [
     Stake { weight: 1, advance: 0.01 },
@@ -27,7 +32,8 @@ test "nobody drops out if an odd cent makes up the advance" {
   ]
 
   // The exact parts are 0.56, 0.56 and 3.89 cents. Without the first, the second would get a cent.
-  expect split(0.04, stakes) == Division { payments: [0, 0, 0.04], sharing: stakes }
+  expect split(0.04, stakes)
+    == Division { payments: [0, 0, 0.04], dropped_out: [false, false, false] }
   expect split(0.04, stakes[1..]).payments == [0.01, 0.03]
 }
 

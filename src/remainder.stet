@@ -1,6 +1,6 @@
 // Divides what's left after the debts and the gifts.
 
-import ./advances { Division, Stake }
+import ./advances { Division, Stake, no_stake }
 import ./law { Law }
 import ./money { Amount, Money }
 import ./payout { Payout }
@@ -161,7 +161,7 @@ spec fn are_shared_out(
   law: Law,
 ) -> Bool {
   stakes = shares.map(share => stake_of(share, failed_shares, law))
-  sharing = stakes_left(lines, failed_shares, law)
+  dropped_out = lines.map(line => line.dropped_out)
   lines.size == shares.size
     and every at, line in lines {
       line.share == shares[at] and line.route == law.route(line.share.destination)
@@ -173,25 +173,14 @@ spec fn are_shared_out(
         line.counted == line.share.advance and (line.payout.amount == 0 or not line.dropped_out)
       }
     }
-    and get_their_parts(lines, amount, sharing)
-    and (every line in lines { not line.dropped_out }
-      or (advances.has_overdrawn(amount, stakes)
-        and sharing == advances.still_sharing(amount, stakes)))
+    and advances.drop_out_rightly(dropped_out, amount, stakes)
+    and get_their_parts(lines, amount, advances.still_sharing(stakes, dropped_out))
 }
 
 spec fn get_their_parts(lines: [ShareLine], amount: Amount, stakes: [Stake]) -> Bool {
   lines.size == stakes.size and every at, line in lines {
     if line.route is not none { stakes[at].gets_its_part(line.payout.amount, amount, stakes) }
   }
-}
-
-// The stake of each line, or an empty one if it's said to have dropped out.
-spec fn stakes_left(lines: [ShareLine], failed_shares: FailedShares, law: Law) -> [Stake] {
-  lines.map(line => if line.dropped_out {
-    Stake { weight: 0, advance: 0 }
-  } else {
-    stake_of(line.share, failed_shares, law)
-  })
 }
 
 spec fn stake_of(share: Share, failed_shares: FailedShares, law: Law) -> Stake {
@@ -301,36 +290,34 @@ fn share_out(
   stakes = List.filled_by(shares.size, at => match (routes[at], failed_shares) {
     (some(_), _) => Stake { weight: shares[at].weight, advance: shares[at].advance }
     (none, :to_heirs_at_law) => Stake { weight: shares[at].weight, advance: 0 }
-    (none, :to_other_shares) => Stake { weight: 0, advance: 0 }
+    (none, :to_other_shares) => no_stake
   })
 
   prove stakes == shares.map(share => stake_of(share, failed_shares, succession.law))
   prove advances.total_advanced(stakes) <= total_advanced(shares)
   prove advances.total_weight(stakes) <= shares.sum(share => share.weight)
-  Division { payments: parts, sharing } = if stakes.any(stake => stake.weight > 0) {
+  Division { payments: parts, dropped_out } = if stakes.any(stake => stake.weight > 0) {
     advances.split(amount, stakes)
   } else {
-    Division { payments: List.filled(shares.size, Amount(0)), sharing: stakes }
-  }
-
-  prove every at, stake in sharing {
-    stake == stakes[at] or (stake == Stake { weight: 0, advance: 0 } and stakes[at].advance > 0)
+    Division {
+      payments: List.filled(shares.size, Amount(0)),
+      dropped_out: List.filled(shares.size, false),
+    }
   }
 
   lines = List.filled_by(shares.size, at => {
-    dropped_out = sharing[at] != stakes[at]
-    line_for(shares[at], routes[at], parts[at], dropped_out, succession)
+    line_for(shares[at], routes[at], parts[at], dropped_out[at], succession)
   })
 
   prove every at, line in lines {
     line.share == shares[at]
       and line.route == routes[at]
-      and line.dropped_out == (sharing[at] != stakes[at])
+      and line.dropped_out == dropped_out[at]
       and line.payout.amount == if line.route is none { 0 } else { parts[at] }
   }
 
-  prove stakes_left(lines, failed_shares, succession.law) == sharing
-  prove get_their_parts(lines, amount, sharing)
+  prove lines.map(line => line.dropped_out) == dropped_out
+  prove get_their_parts(lines, amount, advances.still_sharing(stakes, dropped_out))
   prove if dispose_of_all(shares, failed_shares, succession.law) {
     every at, line in lines { line.payout.amount == parts[at] }
   }

@@ -4,7 +4,7 @@ part of advances
 
 spec fn are_some_of(sharing: [Stake], stakes: [Stake]) -> Bool {
   sharing.size == stakes.size
-    and every at, stake in sharing { stake == stakes[at] or stake == dropped_out }
+    and every at, stake in sharing { stake == stakes[at] or stake == no_stake }
 }
 
 spec fn after_pass(amount: Amount, stakes: [Stake], sharing: [Stake]) -> [Stake] {
@@ -14,7 +14,7 @@ spec fn after_pass(amount: Amount, stakes: [Stake], sharing: [Stake]) -> [Stake]
 // Drops the stakes that were advanced more than `cents` for each `weight`.
 spec fn up_to(cents: Int, weight: Int, stakes: [Stake]) -> [Stake] {
   stakes.map(stake => if stake.advance.units * weight > cents * stake.weight {
-    dropped_out
+    no_stake
   } else {
     stake
   })
@@ -87,7 +87,9 @@ proof fn one_is_below_the_mean(cents: Int, weight: Int, stakes: [Stake]) {
 // Once a pass changes nothing, the right stakes have dropped out.
 proof fn passes_end_level(amount: Amount, stakes: [Stake], sharing: [Stake]) {
   require sharing == after_pass(amount, stakes, sharing), total_weight(sharing) > 0
-  claim sharing == still_sharing(amount, stakes)
+  claim every stake in stakes {
+    stake.is_overdrawn(amount, sharing) == stake.is_too_far_ahead(amount, stakes)
+  }
 
   cents = (amount + total_advanced(sharing)).units
   weight = total_weight(sharing)
@@ -96,7 +98,7 @@ proof fn passes_end_level(amount: Amount, stakes: [Stake], sharing: [Stake]) {
   // This level costs exactly `amount`. A higher one costs more, and a lower one doesn't.
   prove cost_of(cents, weight, stakes) == amount.units * weight
   prove every stake in stakes {
-    stake.is_overdrawn(amount, sharing) == (stake.lead_over(stakes) > amount.units * stake.weight)
+    stake.is_overdrawn(amount, sharing) == stake.is_too_far_ahead(amount, stakes)
   } by {
     if stake.is_overdrawn(amount, sharing) {
       some_cost_no_more(stake.advance.units, stake.weight, stakes, sharing)
