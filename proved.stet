@@ -74,7 +74,6 @@ pub fn advances_change_no_debt_gift_or_taker(
   prove before.estate_value == after.estate_value and before.debts_paid == after.debts_paid
   proof demand_the_same(before.gifts, after.gifts, rules.gift_order)
   prove before.gifts.sum(line => line.due) == after.gifts.sum(line => line.due)
-  prove before.gifts.map(line => line.cleared) == after.gifts.map(line => line.cleared)
   prove every at, line in before.gifts { line.cleared == after.gifts[at].cleared }
   prove every at, line in before.gifts { line.payout.amount == after.gifts[at].payout.amount }
   prove before.gifts_paid == after.gifts_paid

@@ -86,8 +86,6 @@ proof fn loans_to_clear_fit(gifts: [Gift], lines: [DebtLine], facts: Facts) {
   claim facts.total_to_clear(gifts) <= lines.sum(line => line.covered)
 
   loans_count_once(gifts, lines)
-  prove every gift in gifts { facts.to_clear_for(gift) <= covered_by_item(gift, lines) }
-  prove facts.total_to_clear(gifts) <= gifts.sum(gift => covered_by_item(gift, lines))
 }
 
 spec fn covered_by_item(gift: Gift, lines: [DebtLine]) -> Money {
