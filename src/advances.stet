@@ -35,8 +35,13 @@ pub fn split(amount: Amount, stakes: [Stake]) -> Division {
     return Division { payments, dropped_out }
   }
 
-  (dropped_out, sharing) = drop_overdrawn(amount, stakes)
+  sharing = drop_overdrawn(amount, stakes)
   payments = split_among_all(amount, sharing) else panic("the overdrawn stakes have dropped out")
+
+  // Only a stake that has an advance can be overdrawn, so one that dropped out always differs from
+  // the `no_stake` that replaced it. One that took no part to begin with is unchanged.
+  dropped_out = List.filled_by(stakes.size, at => sharing[at] != stakes[at])
+  prove still_sharing(stakes, dropped_out) == sharing
 
   // This is fair to the stakes that dropped out too, as they're already ahead of the rest.
   proof parts_are_fair(payments, amount, stakes, sharing)
@@ -142,20 +147,18 @@ fn split_among_all(amount: Amount, stakes: [Stake]) -> List<Amount>? {
   List.filled_by(stakes.size, at => Amount(parts[at] - stakes[at].advance))
 }
 
-// Drops each stake whose advance is more than its part, until the parts stop shrinking. Returns
-// which dropped out, and the stakes that are left to divide by. This goes by exact parts, which
-// settle in a few dozen passes at most. Rounded ones could take a pass a stake.
-fn drop_overdrawn(amount: Amount, stakes: [Stake]) -> (List<Bool>, List<Stake>) {
+// Drops each stake whose advance is more than its part, until the parts stop shrinking. This goes
+// by exact parts, which settle in a few dozen passes at most. Rounded ones could take a pass a
+// stake.
+fn drop_overdrawn(amount: Amount, stakes: [Stake]) -> List<Stake> {
   proved require can_split(amount, stakes)
   claim never panics
-  claim result.0.size == stakes.size and every at, stake in stakes {
-    result.0[at] == stake.is_too_far_ahead(amount, stakes)
-      and (stake.advance > 0 or not result.0[at])
+  claim result == after_pass(amount, stakes, result)
+  claim every stake in stakes {
+    stake.is_overdrawn(amount, result) == stake.is_too_far_ahead(amount, stakes)
   }
 
-  claim result.1 == still_sharing(stakes, result.0)
-    and result.1 == after_pass(amount, stakes, result.1)
-  claim can_split(amount, result.1) and not has_overdrawn(amount, result.1)
+  claim can_split(amount, result) and not has_overdrawn(amount, result)
 
   var sharing = copy stakes
   loop {
@@ -163,18 +166,16 @@ fn drop_overdrawn(amount: Amount, stakes: [Stake]) -> (List<Bool>, List<Stake>) 
 
     pool = pool_of(amount, sharing)
     all_weights = sharing.sum(stake => i128(stake.weight))
-    overdrawn = stakes.map(stake => {
+    next = stakes.map(stake => {
       part = i128(pool.units) * stake.weight / all_weights
-      stake.advance.units > part
+      if stake.advance.units > part { no_stake } else { stake }
     })
 
-    next = List.filled_by(stakes.size, at => if overdrawn[at] { no_stake } else { stakes[at] })
-    prove every at, stake in stakes { overdrawn[at] == stake.is_overdrawn(amount, sharing) }
     prove next == after_pass(amount, stakes, sharing)
     proof one_stake_stays(amount, stakes, sharing)
     if next == sharing {
       proof passes_end_level(amount, stakes, sharing)
-      return (overdrawn, sharing)
+      return sharing
     }
 
     sharing = next
