@@ -305,6 +305,18 @@ fn share_out(
     }
   }
 
+  // Stating these apart keeps the proof of `are_shared_out` short.
+  proof {
+    prove advances.drop_out_rightly(dropped_out, amount, stakes)
+    prove every at, route in routes {
+      if route is none { not dropped_out[at] }
+    }
+
+    prove every at, part in parts {
+      if dropped_out[at] { part == 0 }
+    }
+  }
+
   lines = List.filled_by(shares.size, at => {
     line_for(shares[at], routes[at], parts[at], dropped_out[at], succession)
   })
