@@ -1,61 +1,78 @@
 # Estate Distribution Worksheet
 
-A library for Rust programs, written in Stet. It works out what each beneficiary receives when debts
-shrink an estate, named items are gone or an heir has died first.
+This library works out what each beneficiary of an estate receives when debts shrink it, named items
+are gone or an heir has died first. It's written in Stet, for an adviser's Rust program to call. That
+program passes in the facts, the will and the rules that apply, and gets back a worked distribution.
+The library knows no jurisdiction's law, and writes no documents.
 
-You pass in the assets, the debts, a family tree, the will's gifts and the rules that apply, and
-`distribute` does five things:
+## The main guarantees
+These are proved for every distribution that the library returns.
 
-1. It pays the debts. A debt may name an asset as its `security`, and the part that the asset covers
-   is paid first. The rest are paid class by class.
-2. It redirects a gift whose beneficiary died first: to a substitute that the will names, or else to
-   their descendants if the rules say so (anti-lapse), or else back into the estate. A gift of an
-   item that's gone fails or becomes cash, which ranks in the gift's own class or in one that you
-   name, as in `GoneItems::CashInstead(CashRank::InClass("cash".into()))`.
-3. It reduces the gifts that stand, if it must, starting with the least protected class. An item
-   counts at its net value, which is its value less the loans that it covers.
-4. It clears an item's loans from what's left, if the rules' `loans` is `Loans::EstateClears`. A
-   gift's own `loans` overrides that either way. Whoever gets the item takes on what isn't cleared.
-5. It divides the remainder by the will's shares, and a family's share by branch. What the will
-   doesn't dispose of goes to the heirs at law that you name, who have an anti-lapse rule of their
-   own. A share's `advance`, which was handed over in life, is added to what's divided and then
-   taken off that share's part. If it's more than the part, the share drops out: it pays 0.00,
-   nothing is paid back, and the others divide without it. Its working's `dropped_out` says so.
+- **Every cent is accounted for.** The debts paid and the beneficiaries' totals add up to exactly the
+  estate's value.
+- **Creditors come first.** While any debt is unpaid, every beneficiary's total is 0.00.
+- **A protected gift is cut last.** A gift is reduced only when the remainder and every gift that
+  ranks below it get 0.00.
+- **A family's share stays whole.** Where a gift or a share passes to someone's descendants, their
+  portions add up to exactly what it pays.
+- **Only the right people inherit.** Only survivors receive anything, and only from a clause that
+  names them or an ancestor of theirs.
 
-It returns the working for every line, and each beneficiary's total, or else a `Problem` that says
-what to correct. It knows no jurisdiction's law and writes no documents. [NOTES.md](NOTES.md) has the
-finer rules.
+[More is proved](#what-else-is-proved), with [some limits](#where-the-proofs-stop). Who gets an odd
+cent, that a call ends, and the Rust caller with its printed worksheet are
+[only tested](#whats-only-tested). Read the [warnings](#warnings) before you rely on a distribution.
 
-**0.00 never means "not yet valued".** An item that's listed at 0.00 is taken to be worthless, and is
-handed over even while debts are unpaid. Value every item before you rely on a distribution.
-
-**An advance belongs to a share, and not to a person.** Enter it only once, since it's charged on
-each share that gives it, under the will or at law. What one share can't absorb isn't carried to the
-same person's other shares. On a family's share it comes off every branch, so to charge one branch,
-give each branch a share of its own.
-
-**There's no rule for disclaimers.** Where branches start at the nearest survivors, entering someone
-as dead can change other branches' portions. Leave 120,000.00 to Morgan's descendants, where Ann
-survives with four children, and Bob died first and left Dee and Eli. Those two get 30,000.00 each,
-but only 20,000.00 each if Ann is entered as dead.
-
-## Try it
-Build the crate, and run the small caller in hosts/rust. It prints the worksheet for a
-[sample estate](hosts/rust/src/sample.rs), and an argument adds a late debt.
+## Print a worksheet
+You need `stet` and `cargo`. From the top of the project, build the crate and run the small caller in
+hosts/rust.
 
 ```sh
 stet release estate.stet --lib rust -o dist/rust
-cargo run --manifest-path hosts/rust/Cargo.toml
-cargo run --manifest-path hosts/rust/Cargo.toml -- 41000
-cargo test --manifest-path hosts/rust/Cargo.toml
+cargo run --quiet --manifest-path hosts/rust/Cargo.toml
 ```
 
-If the caller can't write the worksheet, it says why and exits with 1. The exception is an output
-that was closed before it started, as with `>&-`. Rust puts `/dev/null` in its place before `main`
-runs, so it looks like one that's discarded on purpose, and the caller exits with 0.
+The second command prints the worksheet for a [sample estate](hosts/rust/src/sample.rs). In it, the
+server rack is gone, the oscilloscope's first beneficiary died first, and so did Morgan's son Bob.
 
-## Call it
-Add `stet_estate = { path = "dist/rust" }` to your dependencies. `cargo doc` describes each type.
+```text
+Estate                                                 65100.00
+
+Debts paid                                             10999.99
+  Funeral home                                          4800.00
+  Card issuer                                           6199.99
+
+Gifts                                                  19100.00
+  Clause 1: workstation to Priya                        3200.00
+    handed over in kind
+  Clause 2: server rack is gone                            0.00
+  Clause 3: oscilloscope to Sam (substitute)             900.00
+    handed over in kind
+  Clause 4: 10000.00 to Compiler Fund                  10000.00
+  Clause 5: 5000.00 to Docs Project                     5000.00
+
+Remainder                                              35000.01
+  Clause 6(a): to Ann                                  17500.01
+  Clause 6(b): to Bob's descendants (anti-lapse)       17500.00
+    Dee, through Bob                                    8750.00
+    Eli, through Bob                                    8750.00
+
+Each beneficiary receives
+  Priya                                                 3200.00
+  Sam                                                    900.00
+  Compiler Fund                                        10000.00
+  Docs Project                                          5000.00
+  Ann                                                  17500.01
+  Dee                                                   8750.00
+  Eli                                                   8750.00
+```
+
+An argument adds a late debt. Put `-- 41000` at the end of that command, and the remainder is used up
+and the two cash gifts are reduced, while the equipment is still handed over.
+
+## Call it from Rust
+Add `stet_estate = { path = "dist/rust" }` to your dependencies, with the path of the crate that you
+built above. `cargo doc` describes each type. In this program, Morgan leaves 1,000.00 and owes
+300.00. The will gives 100.00 to a project, and the rest to Morgan's descendants.
 
 ```rust
 use stet_estate::*;
@@ -103,7 +120,6 @@ fn main() -> Result<(), Box<dyn std::error::Error>> {
         heirs_anti_lapse: AntiLapse::Nobody,
     };
 
-    // Docs Project 100.00, Ann 300.00, Dee 150.00, Eli 150.00
     for total in distribute(&estate, &rules)?.beneficiaries {
         println!("{} {}", total.name, total.amount);
     }
@@ -111,31 +127,81 @@ fn main() -> Result<(), Box<dyn std::error::Error>> {
 }
 ```
 
+It prints each beneficiary's total.
+
+```text
+Docs Project 100.00
+Ann 300.00
+Dee 150.00
+Eli 150.00
+```
+
+## How an estate is divided
+You pass in the assets, the debts, a family tree, the will's gifts and the rules that apply, and
+`distribute` does five things:
+
+1. It pays the debts. A debt may name an asset as its `security`, and the part that the asset covers
+   is paid first. The rest are paid class by class.
+2. It redirects a gift whose beneficiary died first: to a substitute that the will names, or else to
+   their descendants if the rules say so (anti-lapse), or else back into the estate. A gift of an
+   item that's gone fails or becomes cash, which ranks in the gift's own class or in one that you
+   name, as in `GoneItems::CashInstead(CashRank::InClass("cash".into()))`.
+3. It reduces the gifts that stand, if it must, starting with the least protected class. An item
+   counts at its net value, which is its value less the loans that it covers.
+4. It clears an item's loans from what's left, if the rules' `loans` is `Loans::EstateClears`. A
+   gift's own `loans` overrides that either way. Whoever gets the item takes on what isn't cleared.
+5. It divides the remainder by the will's shares, and a family's share by branch. What the will
+   doesn't dispose of goes to the heirs at law that you name, who have an anti-lapse rule of their
+   own. A share's `advance`, which was handed over in life, is added to what's divided and then
+   taken off that share's part. If it's more than the part, the share drops out: it pays 0.00,
+   nothing is paid back, and the others divide without it. Its working's `dropped_out` says so.
+
+It returns the working for every line, and each beneficiary's total, or else a `Problem` that says
+what to correct. [NOTES.md](NOTES.md) has the finer rules.
+
+## Warnings
+**0.00 never means "not yet valued".** An item that's listed at 0.00 is taken to be worthless, and is
+handed over even while debts are unpaid. Value every item before you rely on a distribution.
+
+**An advance belongs to a share, and not to a person.** Enter it only once, since it's charged on
+each share that gives it, under the will or at law. What one share can't absorb isn't carried to the
+same person's other shares. On a family's share it comes off every branch, so to charge one branch,
+give each branch a share of its own.
+
+**There's no rule for disclaimers.** Someone who's entered as dead is treated as having died first.
+Where branches start at the nearest survivors, that can change other branches' portions. Leave
+120,000.00 to Morgan's descendants, where Ann survives with four children, and Bob died first and
+left Dee and Eli. Those two get 30,000.00 each, but only 20,000.00 each if Ann is entered as dead.
+
 **`Money`'s `parse` reads "41.000" as 41.00.** It allows extra zeros after the point, so someone who
 writes thousands with a point gets a thousandth of the amount. If your program reads amounts that
 people type, refuse more than two digits after the point, as the caller's
 [`amount::parse`](hosts/rust/src/amount.rs) does.
 
-## What's proved
-The rules on money and on who takes hold for every distribution that `distribute` returns.
+**The caller can't tell that its output was closed before it started,** as with `>&-`. Rust puts
+`/dev/null` in its place before `main` runs, so it looks like one that's discarded on purpose, and
+the caller exits with 0. If it can't write the worksheet for any other reason, it says why and exits
+with 1.
+
+## What else is proved
+Like the main guarantees, the rules on money and on who takes hold for every distribution that
+`distribute` returns.
 
 ### Debts
-- Debts paid and the beneficiaries' totals add up to the estate's value, to the cent. Each total is
-  the sum of that person's portions.
 - A secured debt is covered as far as its asset's value goes, after the debts listed before it on
-  that asset. No asset covers more than it's worth, and one that's gone covers nothing.
+  that asset, whatever their classes. No asset covers more than it's worth, and one that's gone
+  covers nothing.
 - A debt's covered part always counts as paid, even where a beneficiary takes the loan on.
 - While one class of debt is short, later classes get only their covered parts. The uncovered parts
   of one class are paid in proportion, give or take a cent each, and no debt is overpaid.
-- While any debt is unpaid, every beneficiary's total is 0.00. An item whose net value is 0.00, such
-  as a fully mortgaged house, is still handed over.
+- If a gift of an item stands and its net value is 0.00, as with a fully mortgaged house, the item is
+  handed over even while debts are unpaid.
 
 ### Gifts
 - A gift stands, lapses, fails as gone or becomes cash just as the rules say. One that doesn't fail
   is due at its net value. An item is handed over in kind just when it stands and isn't reduced.
 - Each gift ranks in its own class, unless it became cash for a gone item and the rules name a class
   for that. Its working keeps the gift as given, and says where it ranked.
-- A gift is reduced only when the remainder and every gift that ranks below it get 0.00.
 - Gifts that rank together are reduced in proportion to their net values, give or take a cent each.
   None pays more than its net value and its cleared loans.
 
@@ -148,12 +214,12 @@ The rules on money and on who takes hold for every distribution that `distribute
   gift of an item pays more than the item's value, even counting what's taken on.
 
 ### Who takes
-- Only survivors receive anything, and only from a clause that names them or an ancestor of theirs.
+- Each beneficiary's total is the sum of that person's portions.
 - Each gift and share goes to its first choice, or else to the first substitute who can take, or else
   to descendants if anti-lapse applies. A gift never lapses while one of its choices can take.
 - Anti-lapse goes by the heirs' rule for an heir at law, and by the will's rule otherwise.
 - Where a gift or a share passes to someone's descendants, only their living descendants get any of
-  it, and their portions add up to exactly what it pays.
+  it.
 - Each step down the family tree has the branches that the branching rule gives, and they're equal to
   within a cent. All that reaches someone who died first is added up, and divided in one more step.
   A survivor's portion is all that reaches them.
@@ -212,6 +278,8 @@ A *mistake* is any `Problem` but `NoHeir`.
   answer is confirmed. The call would panic if it were wrong.
 
 ## What's only tested
+No proof covers these, so they rest on tests.
+
 - Who gets an odd cent, and the order of the descents, branches and portions. Where a failed share's
   own part goes to the heirs at law, that rounding also settles the last cents of that part, and so
   whether a tiny remainder is refused for having no heir.
@@ -233,7 +301,13 @@ A *mistake* is any `Problem` but `NoHeir`.
 Every field of the distribution is also compared with a plain model, on generated estates.
 
 ## What's slow
-These shapes, both far larger than any real case, take time that grows faster than their size:
+These shapes, all far larger than any real case, take time that grows faster than their size:
 
-- A class of its own for each debt or gift. 10,000 classes take 0.1 s, and 100,000 take 10 s.
-- Thousands of generations who all died first, and whose lines keep meeting. 2,000 can take 8 s.
+- Each debt or gift has a class of its own. 10,000 classes take 0.1 s, and 100,000 take 10 s.
+- Thousands of generations all died first, and their lines keep meeting. 2,000 can take 8 s.
+- The working has millions of branches. 2,000 gifts down one line of 2,000 generations take 4.5 s.
+
+## Run the checks
+`stet prove --thorough` proves the claims, and `stet test --thorough --scripts` runs the tests in
+Stet and in Rust. Once the crate is built, `cargo test --manifest-path hosts/rust/Cargo.toml` runs
+just the Rust ones. [AGENTS.md](AGENTS.md) says where everything is.
