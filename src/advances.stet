@@ -29,10 +29,9 @@ pub fn split(amount: Amount, stakes: [Stake]) -> Division {
   }
 
   if split_among_all(amount, stakes) is some(payments) {
-    dropped_out = List.filled(stakes.size, false)
-    prove still_sharing(stakes, dropped_out) == stakes
+    // Every stake ends at the same level, which is fair to all of them.
     proof parts_are_fair(payments, amount, stakes, stakes)
-    return Division { payments, dropped_out }
+    return Division { payments, dropped_out: List.filled(stakes.size, false) }
   }
 
   sharing = drop_overdrawn(amount, stakes)

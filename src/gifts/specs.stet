@@ -4,7 +4,7 @@ part of gifts
 
 // **What a gift comes to,** before anything is reduced.
 
-// What the claims need to know in order to say what any gift comes to.
+// All that a gift's outcome, due and loans depend on, apart from the gift itself.
 pub spec data Facts {
   assets: List<Asset>,
   debts: List<Debt>,
